@@ -1,0 +1,76 @@
+// Every file in a store is a run of frames. A frame is its payload's size (8 bytes), a CRC-32C
+// (4 bytes) and the payload, with numbers in little-endian order.
+import crc
+import io
+
+const header_size = 12
+
+// A file isn't what the store wrote. `file` is its name in the store's folder.
+pub data Damaged { file: Text, problem: Text }
+
+pub Damaged is Shown {
+  fn text(self) -> Text { "{@file} is damaged: {@problem}" }
+}
+
+// The file's name and the frame's offset count, so that a frame is only valid where it was written.
+fn checksum(name: Str, at: Int, payload: [u8]) -> u32 {
+  crc.crc32c(crc.crc32c(0, "{name} {at} {payload.size}"), payload)
+}
+
+pub fn framed_size(payload: [u8]) -> Size { header_size + payload.size }
+
+// Frames that are to go in the file `name`, from offset `start` on.
+pub type Draft { pub readonly name: Text, pub readonly start: Size, pub readonly bytes: List<u8> }
+
+pub fn Draft.new(name: Str, start: Size = 0) -> Draft { Draft { name, start, bytes: [] } }
+
+pub fn Draft.end(self) -> Size { @start + @bytes.size }
+
+pub fn Draft.add(edit self, payload: [u8]) {
+  sum = checksum(@name, @end(), payload)
+  @bytes.put_le64(u64(payload.size))
+  @bytes.put_le32(sum)
+  @bytes.extend(payload)
+}
+
+// Reads the frames between two offsets. What follows them was never committed, and is ignored.
+pub type Reader { file: io.File, name: Text, at: Size, end: Size }
+
+// Without `end`, it reads the whole file.
+pub fn Reader.open(folder: io.Folder, name: Str, start: Size = 0, end: Size? = none) -> Reader {
+  file = folder.open(name) catch io.Error { reason: :missing, .. } {
+    fail Damaged { file: name, problem: "it's missing" }
+  }
+
+  size = file.size()
+  reader = Reader { file, name, at: start, end: end else size }
+  if size < reader.end { fail reader.damaged("it's cut short") }
+  reader
+}
+
+pub fn Reader.is_done(self) -> Bool { @at >= @end }
+
+pub fn Reader.damaged(self, problem: Str) -> Damaged { Damaged { file: @name, problem } }
+
+// Returns the next frame's payload.
+pub fn Reader.read(edit self) -> List<u8> {
+  start = @at
+  header = @take_bytes(header_size)
+  payload = @take_bytes(header.load_le64(0))
+  if header.load_le32(8) != checksum(@name, start, payload) {
+    fail @damaged("the checksum at byte {start} is wrong")
+  }
+
+  payload
+}
+
+pub fn Reader.skip(edit self, size: u64) {
+  if size > @end - @at { fail @damaged("a frame at byte {@at} runs past its end") }
+  @at += Int(size)
+}
+
+fn Reader.take_bytes(edit self, size: u64) -> List<u8> {
+  start = @at
+  @skip(size)  // This comes first, so that a damaged size allocates nothing.
+  @file.read_exact(start, @at - start) else fail @damaged("it's cut short")
+}
