@@ -1,0 +1,71 @@
+// The list of a store's files, and the rule for which one a reading goes to. It uses no ports.
+import bytes { Bytes }
+import time { Timestamp }
+import ./reading { Reading }
+
+// Spans are counted from the earliest time there is, which is a midnight, so that each has a start.
+const first_second = -62_167_219_200
+
+// The length of each partition's span of time, in seconds.
+pub type Span = Int where it >= 1
+
+pub fn seconds_of(time: Timestamp) -> Int { time.to_parts().0 }
+
+// Returns the start of the span that the time is in.
+pub fn span_start(span: Span, time: Timestamp) -> Timestamp {
+  second = seconds_of(time)
+  start = second - (second - first_second) % span
+  Timestamp.from_stand_in((start, 0)) else panic("a span starts between year 0 and its times")
+}
+
+// Number 0 is a span's partition, and its correction segments count from 1.
+pub data SegmentId { start: Timestamp, number: Size }
+
+// The file's name, such as 2027-01-06T060000Z.partition.
+pub SegmentId is Shown {
+  fn text(self) -> Text {
+    kind = if @number == 0 { "partition" } else { "correction-{@number}" }
+    start = "{@start}".replace(":", "")
+    "{start}.{kind}"
+  }
+}
+
+// What a segment has from one station. There may be gaps between the lowest and highest numbers.
+pub data Holding { lowest: u64, highest: u64, count: Size }
+
+// A partition or a correction segment. Only the first `size` bytes of its file count.
+pub data Segment { id: SegmentId, size: Size = 0, stations: Map<Text, Holding> = Map() }
+pub Segment is Bytes { is_saved = true }
+
+pub fn Segment.count(self) -> Int { @stations.values().sum(holding => holding.count) }
+
+pub fn Segment.record(edit self, reading: Reading) {
+  number = reading.sequence
+  empty = Holding { lowest: number, highest: number, count: 0 }
+  edit holding = @stations.get_or_insert(reading.station, empty)
+  holding.lowest = min(holding.lowest, number)
+  holding.highest = max(holding.highest, number)
+  holding.count += 1
+}
+
+// A span has at most one open segment, which takes its new readings.
+pub data Catalog { span: Span, open: List<Segment> = [], sealed: List<Segment> = [] }
+
+// Returns the segment for a span's new readings: its partition until that's sealed, and then a
+// correction segment.
+pub fn Catalog.destination(self, start: Timestamp) -> Segment {
+  if @open.first_where(segment => segment.id.start == start) is some(open) { return open }
+
+  var number: Size = 0
+  for segment in @sealed {
+    if segment.id.start == start { number = max(number, segment.id.number + 1) }
+  }
+
+  Segment { id: SegmentId { start, number } }
+}
+
+// Records an open segment that's new or has grown.
+pub fn Catalog.put_open(edit self, take segment: Segment) {
+  @open.retain(other => other.id != segment.id)
+  @open.push(segment)
+}
