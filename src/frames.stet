@@ -1,5 +1,6 @@
 // Every file in a store is a run of frames. A frame is its payload's size (8 bytes), a CRC-32C
 // (4 bytes) and the payload, with numbers in little-endian order.
+import bytes { Bytes }
 import crc
 import io
 
@@ -62,6 +63,12 @@ pub fn Reader.read(edit self) -> List<u8> {
   }
 
   payload
+}
+
+pub fn Reader.read_value<T: Bytes<bytes.Anywhere> + Owned>(edit self) -> T {
+  start = @at
+  payload = @read()
+  bytes.try_decode<T>(payload) else fail @damaged("this version can't read what's at byte {start}")
 }
 
 pub fn Reader.skip(edit self, size: u64) {

@@ -12,6 +12,7 @@ pub fn Reading.identity(self) -> Identity { Identity { station: @station, sequen
 
 // A measurement. It's kept as a float's bits, so that readings compare exactly.
 pub data Value { bits: u64 }
+pub Value is Bytes
 
 fn Value.parse(text: Str) -> Value? {
   number = try text.to_float()

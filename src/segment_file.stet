@@ -1,0 +1,75 @@
+// The layout of a partition's or a correction segment's file, which is a run of blocks. A block is
+// two frames: a heading, which lets a query skip the block, and then its readings.
+import bytes { Bytes }
+import io
+import time { Timestamp }
+import ./catalog { Segment, SegmentId }
+import ./frames { Draft }
+import ./reading { Reading }
+
+const block_readings = 4096
+
+// `size` is that of the frame that follows.
+data Heading { earliest: Timestamp, latest: Timestamp, size: u64 }
+Heading is Bytes { is_saved = true }
+
+data Block { readings: List<Reading> }
+Block is Bytes { is_saved = true }
+
+// Each state has a folder of that name.
+pub type State = open | sealed
+
+pub fn State.file_name(self, id: SegmentId) -> Text { "{@name}/{id}" }
+
+// The times from `from` up to but not including `to`. One that's none sets no limit.
+pub data TimeRange { from: Timestamp? = none, to: Timestamp? = none }
+
+pub fn TimeRange.has(self, time: Timestamp) -> Bool { @overlaps(time, time) }
+
+fn TimeRange.overlaps(self, earliest: Timestamp, latest: Timestamp) -> Bool {
+  if @from is some(from) and latest < from { return false }
+  if @to is some(to) and earliest >= to { return false }
+  true
+}
+
+// Returns the blocks that add the readings to the end of a segment's file, and records them in it.
+pub fn extend(edit segment: Segment, state: State, readings: [Reading]) -> Draft {
+  var draft = Draft(state.file_name(segment.id), segment.size)
+  for chunk in readings.chunks(block_readings) {
+    var earliest = chunk[0].time, latest = chunk[0].time
+    for reading in chunk {
+      segment.record(reading)
+      if reading.time < earliest { earliest = reading.time }
+      if reading.time > latest { latest = reading.time }
+    }
+
+    block = bytes.encode(Block { readings: chunk })
+    draft.add(bytes.encode(Heading { earliest, latest, size: u64(frames.framed_size(block)) }))
+    draft.add(block)
+  }
+
+  segment.size = draft.end()
+  draft
+}
+
+// Visits the segment's readings that are in the range, in the order that they were written.
+pub fn scan<E>(
+  folder: io.Folder,
+  state: State,
+  segment: Segment,
+  range: TimeRange,
+  visit: fn(Reading) fails E,
+) {
+  var reader = frames.Reader.open(folder, state.file_name(segment.id), end: segment.size)
+  while not reader.is_done() {
+    heading = reader.read_value<Heading>()
+    if not range.overlaps(heading.earliest, heading.latest) {
+      reader.skip(heading.size)
+      continue
+    }
+
+    for reading in reader.read_value<Block>().readings {
+      if range.has(reading.time) { visit(reading) }
+    }
+  }
+}
