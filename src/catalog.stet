@@ -20,6 +20,7 @@ pub fn span_start(span: Span, time: Timestamp) -> Timestamp {
 
 // Number 0 is a span's partition, and its correction segments count from 1.
 pub data SegmentId { start: Timestamp, number: Size }
+pub SegmentId is Bytes
 
 // The file's name, such as 2027-01-06T060000Z.partition.
 pub SegmentId is Shown {
