@@ -10,6 +10,11 @@ pub data Identity { station: Text, sequence: u64 }
 
 pub fn Reading.identity(self) -> Identity { Identity { station: @station, sequence: @sequence } }
 
+// What a resend has to repeat.
+pub data Contents { time: Timestamp, value: Value }
+
+pub fn Reading.contents(self) -> Contents { Contents { time: @time, value: @value } }
+
 // A measurement. It's kept as a float's bits, so that readings compare exactly.
 pub data Value { bits: u64 }
 pub Value is Bytes
