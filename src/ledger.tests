@@ -18,3 +18,21 @@ test "the first version stands, even within a batch" {
   expect ledger.judge([first, reading("KIL,1", value: 2), reading("KIL,1", minute: 2), first])
     == Judgment { verdicts: [:stored, conflict, conflict, :duplicate], fresh: [first] }
 }
+
+test "a segment is recalled only for numbers in its range, and again only if it has grown" {
+  stored = [reading("KIL,3"), reading("KIL,7"), reading("MLO,1")]
+  var segment = Segment { id: SegmentId { start: stored[0].time, number: 0 } }, ledger = Ledger()
+  for each_one in stored { segment.record(each_one) }
+  outside = Wanted([reading("KIL,8"), reading("KIL,2"), reading("AHU,5")])
+  expect ledger.stations_to_recall(segment, outside).is_empty()
+
+  inside = Wanted([reading("KIL,8"), reading("KIL,{each(3, 5, 7)}"), reading("KIL,2")])
+  expect ledger.stations_to_recall(segment, inside).keys() == ["KIL"]
+  for at in [0, 0] { ledger.recall(segment.id, stored[at]) }
+  expect ledger.stations_to_recall(segment, inside).keys() == ["KIL"]
+  ledger.recall(segment.id, stored[1])
+  expect ledger.stations_to_recall(segment, inside).is_empty()
+
+  segment.record(reading("KIL,4"))
+  expect ledger.stations_to_recall(segment, inside).keys() == ["KIL"]
+}

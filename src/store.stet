@@ -7,14 +7,16 @@ import bytes { Bytes }
 import io
 import ./catalog { Catalog, Segment, Span }
 import ./frames { Draft }
-import ./segment_file { State }
+import ./ledger { Ledger, Verdict, Wanted }
+import ./reading { Reading }
+import ./segment_file { State, TimeRange }
 
 const head_name = "head"
 
 data Head { span: Span, open: List<Segment> = [] }
 Head is Bytes { is_saved = true }
 
-pub type Store { folder: io.Folder, pub readonly catalog: Catalog }
+pub type Store { folder: io.Folder, pub readonly catalog: Catalog, ledger: Ledger }
 
 pub type Unusable = no_store | other_span(Span)
 
@@ -44,10 +46,79 @@ fn has_store(folder: io.Folder) -> Bool {
 
 pub fn Store.open_to_read(path: Path) -> Store { Store.of(io.Folder.open_to_read(path)) }
 
+pub fn Store.open_to_edit(path: Path) -> Store { Store.of(io.Folder.open_to_edit(path)) }
+
 fn Store.of(take folder: io.Folder) -> Store {
   if not has_store(folder) { fail Unusable.no_store }
   head = read_head(folder)
-  Store { folder, catalog: Catalog { span: head.span, open: head.open } }
+  Store { folder, catalog: Catalog { span: head.span, open: head.open }, ledger: Ledger() }
+}
+
+// Catches up with what other processes have committed.
+fn Store.refresh(edit self) { @catalog.open = read_head(@folder).open }
+
+// Stores the batch's new readings, all or none. When it returns, every verdict is durable.
+pub fn Store.add(edit self, batch: [Reading]) -> List<Verdict> {
+  _lock = @folder.lock()
+  @recover()
+
+  // The ledger is put back only after the commit, so it never knows a reading that wasn't stored.
+  var ledger = replace(edit @ledger, Ledger())
+  @recall(edit ledger, Wanted(batch))
+  judgment = ledger.judge(batch)
+  for start, readings in judgment.fresh.group_by(
+    reading => catalog.span_start(@catalog.span, reading.time)
+  ) {
+    var segment = @catalog.destination(start)
+    append(@folder, segment_file.extend(edit segment, :open, readings))
+    for reading in readings { ledger.count(segment.id, reading) }
+    @catalog.put_open(segment)
+  }
+
+  if not judgment.fresh.is_empty() {
+    save_head(@folder, Head { span: @catalog.span, open: @catalog.open })
+  }
+
+  @ledger = ledger
+  judgment.verdicts
+}
+
+// Every change starts with this, once it has the lock.
+fn Store.recover(edit self) {
+  // A writer that was killed may have replaced the head and not synced its name. A power cut could
+  // then take back a reading that this run acknowledges as a duplicate.
+  @folder.sync()
+  @refresh()
+}
+
+// Has the ledger learn of every stored reading that the batch may be resending.
+fn Store.recall(self, edit ledger: Ledger, wanted: Wanted) {
+  for state in State.all {
+    for segment in @segments(state) {
+      stations = ledger.stations_to_recall(segment, wanted)
+      if stations.is_empty() { continue }
+      segment_file.scan(@folder, state, segment, TimeRange {}, reading => {
+        if stations.has(reading.station) { ledger.recall(segment.id, reading) }
+      })
+    }
+  }
+}
+
+pub fn Store.segments(self, state: State) -> [Segment] {
+  match state {
+    :open => @catalog.open
+    :sealed => @catalog.sealed
+  }
+}
+
+// Writes the draft after the file's committed bytes, in place of any that a crash left there.
+fn append(folder: io.Folder, draft: Draft) {
+  // It's all there.
+  if draft.start > 0 { _ = frames.Reader.open(folder, draft.name, end: draft.start) }
+  file = folder.open_to_write(draft.name, create: draft.start == 0)
+  file.resize(draft.start)
+  file.write_at(draft.start, draft.bytes)
+  file.sync()
 }
 
 fn read_head(folder: io.Folder) -> Head {
