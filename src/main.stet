@@ -5,12 +5,14 @@ import system
 import time
 import ./catalog { Span }
 import ./frames { Damaged }
+import ./load
 import ./store { Store, Unusable }
 
 // Stores ground tremor readings by time.
 type Command =
-  | init(store: cli.File, Init)  // create a store in a folder
-  | status(store: cli.File)      // list the partitions and correction segments
+  | init(store: cli.File, Init)                   // create a store in a folder
+  | load(store: cli.File, file: cli.FileOrDash?)  // store lines of STATION,SEQUENCE,TIME,VALUE
+  | status(store: cli.File)                       // list the partitions and correction segments
 
 data Init {
   span: WholeSeconds = 1h,  // the time that each partition covers
@@ -25,6 +27,7 @@ Init is cli.Cli { span as "--span DURATION" }
 
 table Exit | code: u8 {
   done     | 0
+  refused  | 1  // Some lines were malformed or in conflict. The rest were stored.
   failed   | 2  // The command line is wrong, or a file or a stream couldn't be used.
   damaged  | 3
 }
@@ -46,6 +49,11 @@ fn span_text(span: Span) -> Text { time.format_duration(Duration.from_seconds(sp
 fn run(command: Command) -> Exit {
   match command {
     :init(folder, options) => store.create(folder.path(), options.span.seconds())
+    :load(folder, file) => {
+      tally = load.load(Store.open_to_edit(folder.path()), io.reader_or_stdin(file?.path()))
+      io.print_error("tremor: {tally}")
+      if tally.conflict > 0 or tally.malformed > 0 { return :refused }
+    }
     :status(folder) => status(Store.open_to_read(folder.path()))
   }
 

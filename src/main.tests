@@ -1,5 +1,7 @@
 // These tests run the real main on a simulated machine.
-import server/scenarios { CommandResult, check_all_or_nothing, check_concurrent, run_command }
+import server/scenarios {
+  CommandResult, becomes_true, check_all_or_nothing, check_concurrent, run_command, start_command,
+}
 
 fn on_machine(scene: fn()) { scenarios.run(main, autostart: false, scene) }
 
@@ -8,6 +10,19 @@ fn output_of(arguments: Str, input: Str = "") -> Text {
   result = run_command(arguments, input: input)
   expect result.exit_code == 0
   result.stdout
+}
+
+// Runs the scene with an empty store in db, whose spans are an hour long.
+fn with_store(scene: fn()) {
+  on_machine(() => {
+    _ = output_of("init db")
+    scene()
+  })
+}
+
+// A reading's line, such as line("KIL,1", "06:30").
+fn line(identity: Str, clock: Str, value: Int = 1) -> Text {
+  "{identity},2027-01-06T{clock}:00Z,{value}\n"
 }
 
 fn error(exit_code: Int, message: Str) -> CommandResult {
@@ -42,4 +57,55 @@ test "whatever fails, init makes a whole store or none" with scenarios {
 
 test "of two inits at once, one decides the span" with scenarios {
   on_machine(() => check_concurrent("init db", "init db --span 1m", reads: ["status db"]))
+}
+
+test "load answers each reading, and reports a conflict with both versions" with scenarios {
+  with_store(() => {
+    scenarios.write_file("in", line("KIL,1", "06:10") + line("KIL,3", "07:30"))
+    expect output_of("load db in") == "KIL,1,stored\nKIL,3,stored\n"
+
+    resend = line("KIL,3", "07:30") + line("KIL,1", "08:10", 2) + line("KIL,2", "06:20")
+    expect run_command("load db", input: resend) == CommandResult {
+      exit_code: 1,
+      stdout: "KIL,3,duplicate\nKIL,1,conflict\nKIL,2,stored\n",
+      stderr: "tremor: line 2: refused KIL,1,2027-01-06T08:10:00Z,2 and kept KIL,1,2027-01-06T06:10:00Z,1\n"
+        + "tremor: 1 stored, 1 duplicate, 1 in conflict, 0 malformed\n",
+    }
+
+    expect output_of("status db").lines() == [
+      "span 1h0m0s",
+      "2027-01-06T060000Z.partition open 2 readings",
+      "2027-01-06T070000Z.partition open 1 reading",
+    ]
+  })
+}
+
+test "a malformed or unfinished line is refused, and the rest are stored" with scenarios {
+  with_store(() => {
+    from_windows = "\u{feff}KIL,1,2027-01-06T06:00:00Z,1\r\n\r\n"
+    input = from_windows + "KIL,2\n" + line("KIL,3", "06:30") + "KIL,4,2027-01-06T06:40:00Z,12"
+    expect run_command("load db -", input: input) == CommandResult {
+      exit_code: 1,
+      stdout: "KIL,1,stored\nKIL,3,stored\n",
+      stderr: "tremor: line 3: expected STATION,SEQUENCE,TIME,VALUE\n"
+        + "tremor: line 5: the line has no newline, so it may be cut short\n"
+        + "tremor: 2 stored, 0 duplicate, 0 in conflict, 2 malformed\n",
+    }
+
+    expect output_of("load db", "") == ""
+  })
+}
+
+test "a sender that pauses is answered, and holds up no other load" with scenarios {
+  with_store(() => {
+    live = start_command("load db")
+    live.type_text(line("KIL,1", "06:10") + "KIL,2,2027-01")
+    expect becomes_true(1s, () => live.stdout() == "KIL,1,stored\n")
+    expect output_of("load db", line("KIL,2", "06:20")) == "KIL,2,stored\n"
+
+    live.type_text("-06T06:20:00Z,1\n")
+    live.close_input()
+    expect live.wait_for_exit(1s) == 0
+    expect live.stdout() == "KIL,1,stored\nKIL,2,duplicate\n"
+  })
 }

@@ -1,0 +1,109 @@
+// The load command: stores its input a batch at a time, and answers each line.
+import io
+import tasks
+import ./reading { Reading }
+import ./store { Store }
+
+// A batch ends at this much input, or this long after its first line, so a slow sender is answered
+// promptly and a fast one shares each sync among many readings.
+const batch_bytes = 4 << 20
+const batch_wait = 100ms
+
+pub data Tally { stored: Int = 0, duplicate: Int = 0, conflict: Int = 0, malformed: Int = 0 }
+
+pub Tally is Shown {
+  fn text(self) -> Text {
+    "{@stored} stored, {@duplicate} duplicate, {@conflict} in conflict, {@malformed} malformed"
+  }
+}
+
+data Batch { readings: List<Reading> = [], line_numbers: List<Int> = [] }
+
+pub fn load(take store: Store, take input: io.Reader) -> Tally {
+  var tally = Tally {}, line_number = 0
+  while next_lines(edit input) is some(lines) {
+    batch = parse_batch(lines, edit line_number, edit tally)
+    if not batch.readings.is_empty() { store_and_answer(edit store, batch, edit tally) }
+  }
+
+  // A sender that was cut off may have left 12 of 12.75. If that were stored, the true reading
+  // would be refused as a conflict.
+  if not input.buffered().trim().is_empty() {
+    refuse_line(line_number + 1, "the line has no newline, so it may be cut short", edit tally)
+  }
+
+  tally
+}
+
+// Returns the next whole lines without the last one's newline, or none at the end of the input.
+fn next_lines(edit input: io.Reader) -> List<u8>? {
+  var searched = 0
+  while not input.buffered()[searched..].has('\n') {
+    searched = input.buffered().size
+    if input.fill(searched + 1) == searched { return none }
+  }
+
+  _ = tasks.limit_waits(batch_wait, () => input.fill(batch_bytes)) catch io.Error {
+    reason: :busy | :canceled,
+    ..,
+  } {
+    0
+  }  // What has arrived is still buffered.
+
+  end = input.buffered().find_last('\n') else panic("a newline was buffered")
+  lines = copy input.buffered()[..end]
+  input.skip(end + 1)
+  lines
+}
+
+fn parse_batch(lines: [u8], edit line_number: Int, edit tally: Tally) -> Batch {
+  var batch = Batch {}
+  for raw_line in lines.split('\n') {
+    line_number += 1
+    line = (raw_line.strip_prefix("\u{feff}") else raw_line).trim()
+    if line.is_empty() { continue }
+    reading = Reading.parse(line) catch problem {
+      refuse_line(line_number, problem.message, edit tally)
+      continue
+    }
+
+    batch.readings.push(reading)
+    batch.line_numbers.push(line_number)
+  }
+
+  batch
+}
+
+fn refuse_line(line_number: Int, reason: Str, edit tally: Tally) {
+  tally.malformed += 1
+  io.print_error("tremor: line {line_number}: {reason}")
+}
+
+// The verdict comes last on an answer's line, so a line that a kill cuts short acknowledges
+// nothing.
+fn store_and_answer(edit store: Store, batch: Batch, edit tally: Tally) {
+  verdicts = store.add(batch.readings)
+  var answers = ""
+  for at, verdict in verdicts {
+    sent = batch.readings[at]
+    answers.add("{sent.station},{sent.sequence},")
+    match verdict {
+      :stored => {
+        tally.stored += 1
+        answers.add("stored\n")
+      }
+      :duplicate => {
+        tally.duplicate += 1
+        answers.add("duplicate\n")
+      }
+      :conflict(contents) => {
+        tally.conflict += 1
+        answers.add("conflict\n")
+        kept = Reading { ..sent, time: contents.time, value: contents.value }
+        io.print_error("tremor: line {batch.line_numbers[at]}: refused {sent} and kept {kept}")
+      }
+    }
+  }
+
+  io.write_stdout(answers)
+}
