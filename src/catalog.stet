@@ -18,6 +18,11 @@ pub fn span_start(span: Span, time: Timestamp) -> Timestamp {
   Timestamp.from_stand_in((start, 0)) else panic("a span starts between year 0 and its times")
 }
 
+// Returns true if the whole span that begins at `start` is before `time`.
+pub fn has_ended(span: Span, start: Timestamp, time: Timestamp) -> Bool {
+  seconds_of(time) - seconds_of(start) >= span
+}
+
 // Number 0 is a span's partition, and its correction segments count from 1.
 pub data SegmentId { start: Timestamp, number: Size }
 pub SegmentId is Bytes

@@ -2,21 +2,30 @@
 import cli
 import io
 import system
-import time
+import time { Timestamp }
 import ./catalog { Span }
 import ./frames { Damaged }
 import ./load
+import ./query { Query }
+import ./segment_file { TimeRange }
 import ./store { Store, Unusable }
 
 // Stores ground tremor readings by time.
 type Command =
   | init(store: cli.File, Init)                   // create a store in a folder
   | load(store: cli.File, file: cli.FileOrDash?)  // store lines of STATION,SEQUENCE,TIME,VALUE
+  | query(store: cli.File, Filter)                // print readings in time order
   | status(store: cli.File)                       // list the partitions and correction segments
 
 data Init {
   span: WholeSeconds = 1h,  // the time that each partition covers
 }
+
+data Filter {
+  from: Timestamp?,  // the first time to include
+  to: Timestamp?,    // the first time to leave out
+  station: Text?,    // only this station's readings
+} where not (from is some(start) and to is some(end) and start > end), "--from is after --to"
 
 type WholeSeconds = Duration
   where it >= 1s and it.micros() % 1_000_000 == 0,
@@ -24,6 +33,10 @@ type WholeSeconds = Duration
 
 Command is cli.Cli
 Init is cli.Cli { span as "--span DURATION" }
+
+Filter is cli.Cli {
+  from as "--from TIME", to as "--to TIME", station as "--station NAME"
+}
 
 table Exit | code: u8 {
   done     | 0
@@ -33,13 +46,11 @@ table Exit | code: u8 {
 }
 
 fn status(store: Store) {
-  var rows = store.catalog.sealed.map(segment => (segment.id, "sealed", segment.count()))
-  rows.extend(store.catalog.open.map(segment => (segment.id, "open", segment.count())))
-  rows.sort_by(((id, _, _)) => (id.start, id.number))
   io.with_stdout(print => {
     print("span {span_text(store.catalog.span)}\n")
-    for (id, state, count) in rows {
-      print("{id} {state} {count.with_noun("reading", "readings")}\n")
+    for file in store.files() {
+      count = file.segment.count().with_noun("reading", "readings")
+      print("{file.segment.id} {file.state.name} {count}\n")
     }
   })
 }
@@ -53,6 +64,10 @@ fn run(command: Command) -> Exit {
       tally = load.load(Store.open_to_edit(folder.path()), io.reader_or_stdin(file?.path()))
       io.print_error("tremor: {tally}")
       if tally.conflict > 0 or tally.malformed > 0 { return :refused }
+    }
+    :query(folder, filter) => {
+      range = TimeRange { from: filter.from, to: filter.to }
+      query.print(Store.open_to_read(folder.path()), Query { range, station: filter.station })
     }
     :status(folder) => status(Store.open_to_read(folder.path()))
   }

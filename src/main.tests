@@ -109,3 +109,36 @@ test "a sender that pauses is answered, and holds up no other load" with scenari
     expect live.stdout() == "KIL,1,stored\nKIL,2,duplicate\n"
   })
 }
+
+test "query gives a half-open range in time order, with ties by station and number" with scenarios {
+  with_store(() => {
+    lines = [
+      line("MLO,7", "05:59"),
+      line("KIL,9", "06:00"),
+      line("KIL,10", "06:00"),
+      line("MLO,1", "06:00"),
+      line("KIL,2", "06:59"),
+      line("KIL,1", "07:00"),
+    ]
+
+    _ = output_of("load db", lines.reversed().join(""))
+    expect output_of("query db") == lines.join("")
+    expect output_of("query db --from 2027-01-06T06:00:00Z --to 2027-01-06T07:00:00Z")
+      == lines[1..5].join("")
+    expect output_of("query db --from 2027-01-06T06:00:00.000000001Z") == lines[4..].join("")
+    expect output_of("query db --to 2027-01-06T07:00:00.000000001Z") == lines.join("")
+    expect output_of("query db --station MLO") == lines[0] + lines[3]
+    expect output_of("query db --station AHU") == ""
+    expect run_command("query db --from 2027-01-06T07:00:00Z --to 2027-01-06T06:00:00Z").exit_code
+      == 2
+  })
+}
+
+test "a reader that goes away ends a query with 141" with scenarios {
+  with_store(() => {
+    _ = output_of("load db", line("KIL,1", "06:00"))
+    process = start_command("query db")
+    process.close_output()
+    expect process.wait_for_exit(1m) == 141
+  })
+}

@@ -15,6 +15,11 @@ pub data Contents { time: Timestamp, value: Value }
 
 pub fn Reading.contents(self) -> Contents { Contents { time: @time, value: @value } }
 
+// Readings at one instant go by station and number, so the order never depends on their arrival.
+pub fn sort_by_time(edit readings: [Reading]) {
+  readings.sort_by(reading => (reading.time, reading.station[..], reading.sequence))
+}
+
 // A measurement. It's kept as a float's bits, so that readings compare exactly.
 pub data Value { bits: u64 }
 pub Value is Bytes

@@ -104,11 +104,30 @@ fn Store.recall(self, edit ledger: Ledger, wanted: Wanted) {
   }
 }
 
-pub fn Store.segments(self, state: State) -> [Segment] {
+fn Store.segments(self, state: State) -> [Segment] {
   match state {
     :open => @catalog.open
     :sealed => @catalog.sealed
   }
+}
+
+// A segment, and the state that it was in when the catalog was read.
+pub data SegmentFile { state: State, segment: read Segment }
+
+// Returns all the segments by time, with each partition before its corrections.
+pub fn Store.files(self) -> List<SegmentFile> {
+  var files = List<SegmentFile>()
+  for state in State.all {
+    for segment in @segments(state) { files.push(SegmentFile { state, segment }) }
+  }
+
+  files.sort_by(file => (file.segment.id.start, file.segment.id.number))
+  files
+}
+
+// Visits a segment's readings that are in the range. It takes no lock, so it holds up no writer.
+pub fn Store.scan<E>(self, file: SegmentFile, range: TimeRange, visit: fn(Reading) fails E) {
+  segment_file.scan(@folder, file.state, file.segment, range, visit)
 }
 
 // Writes the draft after the file's committed bytes, in place of any that a crash left there.
