@@ -3,22 +3,27 @@ import cli
 import io
 import system
 import time { Timestamp }
-import ./catalog { Span }
+import ./catalog { Segment, Span }
 import ./frames { Damaged }
 import ./load
 import ./query { Query }
-import ./segment_file { TimeRange }
+import ./segment_file { State, TimeRange }
 import ./store { Store, Unusable }
 
 // Stores ground tremor readings by time.
 type Command =
   | init(store: cli.File, Init)                   // create a store in a folder
   | load(store: cli.File, file: cli.FileOrDash?)  // store lines of STATION,SEQUENCE,TIME,VALUE
+  | seal(store: cli.File, Seal)                   // seal the files of spans that have ended
   | query(store: cli.File, Filter)                // print readings in time order
   | status(store: cli.File)                       // list the partitions and correction segments
 
 data Init {
   span: WholeSeconds = 1h,  // the time that each partition covers
+}
+
+data Seal {
+  before: Timestamp?,  // seal the spans that end by this time, in place of now
 }
 
 data Filter {
@@ -34,6 +39,8 @@ type WholeSeconds = Duration
 Command is cli.Cli
 Init is cli.Cli { span as "--span DURATION" }
 
+Seal is cli.Cli { before as "--before TIME" }
+
 Filter is cli.Cli {
   from as "--from TIME", to as "--to TIME", station as "--station NAME"
 }
@@ -45,14 +52,22 @@ table Exit | code: u8 {
   damaged  | 3
 }
 
+fn seal(take store: Store, cutoff: Timestamp) -> Exit {
+  sealed = store.seal(cutoff)
+  io.with_stdout(print => for segment in sealed.segments { print(describe(segment, :sealed)) })
+  for damage in sealed.damage { _ = report(:damaged, "{damage}") }
+  if sealed.damage.is_empty() { :done } else { :damaged }
+}
+
 fn status(store: Store) {
   io.with_stdout(print => {
     print("span {span_text(store.catalog.span)}\n")
-    for file in store.files() {
-      count = file.segment.count().with_noun("reading", "readings")
-      print("{file.segment.id} {file.state.name} {count}\n")
-    }
+    for file in store.files() { print(describe(file.segment, file.state)) }
   })
+}
+
+fn describe(segment: Segment, state: State) -> Text {
+  "{segment.id} {state.name} {segment.count().with_noun("reading", "readings")}\n"
 }
 
 fn span_text(span: Span) -> Text { time.format_duration(Duration.from_seconds(span)) }
@@ -64,6 +79,9 @@ fn run(command: Command) -> Exit {
       tally = load.load(Store.open_to_edit(folder.path()), io.reader_or_stdin(file?.path()))
       io.print_error("tremor: {tally}")
       if tally.conflict > 0 or tally.malformed > 0 { return :refused }
+    }
+    :seal(folder, options) => {
+      return seal(Store.open_to_edit(folder.path()), options.before else Timestamp.of(Clock.now()))
     }
     :query(folder, filter) => {
       range = TimeRange { from: filter.from, to: filter.to }

@@ -142,3 +142,39 @@ test "a reader that goes away ends a query with 141" with scenarios {
     expect process.wait_for_exit(1m) == 141
   })
 }
+
+const seal_all = "seal db --before 2028-01-01T00:00:00Z"
+
+test "late readings go to correction segments, and the partition stays as it was" with scenarios {
+  with_store(() => {
+    lines = List.filled_by(5, n => line("KIL,{n}", "06:{n}0"))
+    _ = output_of("load db", lines[4] + lines[1])
+    expect output_of(seal_all) == "2027-01-06T060000Z.partition sealed 2 readings\n"
+    partition = "db/sealed/2027-01-06T060000Z.partition"
+    sealed = scenarios.read_file_bytes(partition) else panic("the partition was sealed")
+
+    expect output_of("load db", lines[1] + lines[3]) == "KIL,1,duplicate\nKIL,3,stored\n"
+    expect output_of("load db", lines[0]) == "KIL,0,stored\n"
+    expect output_of(seal_all) == "2027-01-06T060000Z.correction-1 sealed 2 readings\n"
+    expect output_of("load db", lines[2] + lines[3]) == "KIL,2,stored\nKIL,3,duplicate\n"
+
+    expect output_of("query db") == lines.join("")
+    expect scenarios.read_file_bytes(partition) == sealed
+    expect scenarios.read_file_bytes("db/open/2027-01-06T060000Z.partition") is none
+    expect output_of("status db").lines()[1..] == [
+      "2027-01-06T060000Z.partition sealed 2 readings",
+      "2027-01-06T060000Z.correction-1 sealed 2 readings",
+      "2027-01-06T060000Z.correction-2 open 1 reading",
+    ]
+  })
+}
+
+test "a span is sealed only once it has ended, by the clock unless a time is given" with scenarios {
+  with_store(() => {
+    _ = output_of("load db", "A,1,2000-01-01T00:30:00Z,1\nA,2,9000-01-01T00:30:00Z,1\n")
+    expect output_of("seal db") == "2000-01-01T000000Z.partition sealed 1 reading\n"
+    expect output_of("seal db --before 9000-01-01T00:59:59.999999999Z") == ""
+    expect output_of("seal db --before 9000-01-01T01:00:00Z")
+      == "9000-01-01T000000Z.partition sealed 1 reading\n"
+  })
+}

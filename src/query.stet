@@ -14,7 +14,7 @@ pub fn print(store: Store, query: Query) {
       var found = List<Reading>()
       for file in files {
         if not query.may_match(store.catalog.span, file.segment) { continue }
-        store.scan(file, query.range, next => {
+        store.source(file).scan(query.range, next => {
           if query.station is none or query.station == next.station { found.push(next) }
         })
       }

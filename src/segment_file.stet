@@ -52,24 +52,38 @@ pub fn extend(edit segment: Segment, state: State, readings: [Reading]) -> Draft
   draft
 }
 
+// An open file, which stays readable even if a seal then removes it.
+pub type Source { pub readonly segment: Segment, reader: frames.Reader }
+
+pub fn Source.open(folder: io.Folder, state: State, segment: Segment) -> Source {
+  reader = frames.Reader.open(folder, state.file_name(segment.id), end: segment.size)
+  Source { segment, reader }
+}
+
 // Visits the segment's readings that are in the range, in the order that they were written.
-pub fn scan<E>(
-  folder: io.Folder,
-  state: State,
-  segment: Segment,
-  range: TimeRange,
-  visit: fn(Reading) fails E,
-) {
-  var reader = frames.Reader.open(folder, state.file_name(segment.id), end: segment.size)
-  while not reader.is_done() {
-    heading = reader.read_value<Heading>()
+pub fn Source.scan<E>(take self, range: TimeRange, visit: fn(Reading) fails E) {
+  while not @reader.is_done() {
+    heading = @reader.read_value<Heading>()
     if not range.overlaps(heading.earliest, heading.latest) {
-      reader.skip(heading.size)
+      @reader.skip(heading.size)
       continue
     }
 
-    for reading in reader.read_value<Block>().readings {
+    for reading in @reader.read_value<Block>().readings {
       if range.has(reading.time) { visit(reading) }
     }
   }
+}
+
+// Visits all the readings, and then fails unless they're the ones that the catalog describes.
+pub fn Source.check<E>(take self, visit: fn(Reading) fails E) {
+  expected = copy @segment.stations
+  mismatch = @reader.damaged("it doesn't hold the readings that the catalog lists")
+  var found = Segment { id: @segment.id }
+  @scan(TimeRange {}, reading => {
+    found.record(reading)
+    visit(reading)
+  })
+
+  if found.stations != expected { fail mismatch }
 }

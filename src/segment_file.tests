@@ -21,7 +21,7 @@ fn write_and_scan(batches: [List<Reading>], range: TimeRange) -> List<Reading> {
   folder.save(State.open.file_name(segment.id), contents)
 
   var found = List<Reading>()
-  scan(folder, :open, segment, range, reading => found.push(reading))
+  Source.open(folder, :open, segment).scan(range, reading => found.push(reading))
   found
 }
 

@@ -3,20 +3,30 @@
 // The head says which files there are, and how many bytes of each count. A change first syncs its
 // bytes beyond those sizes, and is committed by replacing the head. So whatever a crash leaves half
 // written is outside the store, and there's no log to replay.
+part sealing
+
 import bytes { Bytes }
 import io
+import time { Timestamp }
 import ./catalog { Catalog, Segment, Span }
-import ./frames { Draft }
+import ./frames { Damaged, Draft }
 import ./ledger { Ledger, Verdict, Wanted }
 import ./reading { Reading }
-import ./segment_file { State, TimeRange }
+import ./segment_file { Source, State, TimeRange }
 
 const head_name = "head"
+const seals_name = "seals"
 
-data Head { span: Span, open: List<Segment> = [] }
+// Sealed segments are listed in the seals file, so that the head stays small as the store grows.
+data Head { span: Span, open: List<Segment> = [], seals_size: Size = 0 }
 Head is Bytes { is_saved = true }
 
-pub type Store { folder: io.Folder, pub readonly catalog: Catalog, ledger: Ledger }
+pub type Store {
+  folder: io.Folder,
+  pub readonly catalog: Catalog,
+  seals_size: Size,
+  ledger: Ledger,
+}
 
 pub type Unusable = no_store | other_span(Span)
 
@@ -51,11 +61,30 @@ pub fn Store.open_to_edit(path: Path) -> Store { Store.of(io.Folder.open_to_edit
 fn Store.of(take folder: io.Folder) -> Store {
   if not has_store(folder) { fail Unusable.no_store }
   head = read_head(folder)
-  Store { folder, catalog: Catalog { span: head.span, open: head.open }, ledger: Ledger() }
+  catalog = Catalog {
+    span: head.span,
+    open: head.open,
+    sealed: read_seals(folder, 0, head.seals_size),
+  }
+
+  Store { folder, catalog, seals_size: head.seals_size, ledger: Ledger() }
 }
 
-// Catches up with what other processes have committed.
-fn Store.refresh(edit self) { @catalog.open = read_head(@folder).open }
+// Catches up with what has been committed.
+fn Store.refresh(edit self) {
+  head = read_head(@folder)
+  if head.seals_size < @seals_size {
+    fail Damaged { file: head_name, problem: "an older one has replaced it" }
+  }
+
+  @catalog.sealed.append(read_seals(@folder, @seals_size, head.seals_size))
+  @catalog.open = head.open
+  @seals_size = head.seals_size
+}
+
+fn Store.head(self) -> Head {
+  Head { span: @catalog.span, open: @catalog.open, seals_size: @seals_size }
+}
 
 // Stores the batch's new readings, all or none. When it returns, every verdict is durable.
 pub fn Store.add(edit self, batch: [Reading]) -> List<Verdict> {
@@ -75,9 +104,7 @@ pub fn Store.add(edit self, batch: [Reading]) -> List<Verdict> {
     @catalog.put_open(segment)
   }
 
-  if not judgment.fresh.is_empty() {
-    save_head(@folder, Head { span: @catalog.span, open: @catalog.open })
-  }
+  if not judgment.fresh.is_empty() { save_head(@folder, @head()) }
 
   @ledger = ledger
   judgment.verdicts
@@ -89,6 +116,7 @@ fn Store.recover(edit self) {
   // then take back a reading that this run acknowledges as a duplicate.
   @folder.sync()
   @refresh()
+  @finish_seals()
 }
 
 // Has the ledger learn of every stored reading that the batch may be resending.
@@ -97,7 +125,7 @@ fn Store.recall(self, edit ledger: Ledger, wanted: Wanted) {
     for segment in @segments(state) {
       stations = ledger.stations_to_recall(segment, wanted)
       if stations.is_empty() { continue }
-      segment_file.scan(@folder, state, segment, TimeRange {}, reading => {
+      Source.open(@folder, state, segment).scan(TimeRange {}, reading => {
         if stations.has(reading.station) { ledger.recall(segment.id, reading) }
       })
     }
@@ -125,9 +153,14 @@ pub fn Store.files(self) -> List<SegmentFile> {
   files
 }
 
-// Visits a segment's readings that are in the range. It takes no lock, so it holds up no writer.
-pub fn Store.scan<E>(self, file: SegmentFile, range: TimeRange, visit: fn(Reading) fails E) {
-  segment_file.scan(@folder, file.state, file.segment, range, visit)
+// Opens a segment's file. Readers take no lock, so that a slow one holds up no writer. If the
+// segment has been sealed since the catalog was read, this opens the sealed file in its place.
+pub fn Store.source(self, file: SegmentFile) -> Source {
+  Source.open(@folder, file.state, file.segment) catch Damaged(damage) {
+    sealed_since = read_seals(@folder, @seals_size, read_head(@folder).seals_size)
+    sealed = sealed_since.first_where(segment => segment.id == file.segment.id) else fail damage
+    Source.open(@folder, :sealed, sealed)
+  }
 }
 
 // Writes the draft after the file's committed bytes, in place of any that a crash left there.
@@ -143,6 +176,13 @@ fn append(folder: io.Folder, draft: Draft) {
 fn read_head(folder: io.Folder) -> Head {
   var reader = frames.Reader.open(folder, head_name)
   reader.read_value<Head>()
+}
+
+fn read_seals(folder: io.Folder, start: Size, end: Size) -> List<Segment> {
+  if start >= end { return [] }  // There's no file before the first seal.
+  var reader = frames.Reader.open(folder, seals_name, start, end), sealed = List<Segment>()
+  while not reader.is_done() { sealed.push(reader.read_value<Segment>()) }
+  sealed
 }
 
 fn save_head(folder: io.Folder, head: Head) {

@@ -1,0 +1,71 @@
+// Sealing moves a segment from open/ to sealed/ in three steps:
+//
+// 1. Its readings are sorted and saved in sealed/, under a name that appears only once the file is
+//    whole and durable. That file is never written again.
+// 2. The sealed file is read back, and a commit lists it in place of the open one.
+// 3. The open file is removed.
+//
+// Readers go by the head, so they see one of the two files and never both. After a crash, the next
+// writer takes steps 2 and 3 before it adds anything, so no reading goes to a file that's been
+// copied.
+part of store
+
+// `damage` is why any open segments that were due couldn't be sealed.
+pub data Sealed { segments: List<Segment>, damage: List<Damaged> }
+
+// Seals the open segment of every span that has ended by `cutoff`.
+pub fn Store.seal(edit self, cutoff: Timestamp) -> Sealed {
+  _lock = @folder.lock()
+  @recover()
+
+  var damage = List<Damaged>()
+  for segment in @catalog.open {
+    if not catalog.has_ended(@catalog.span, segment.id.start, cutoff) { continue }
+    save_sealed_copy(@folder, segment) catch Damaged(found) { damage.push(found) }
+  }
+
+  earlier = @catalog.sealed.size
+  @finish_seals()
+  var segments = copy @catalog.sealed[earlier..]
+  segments.sort_by(segment => segment.id.start)
+  Sealed { segments, damage }
+}
+
+fn save_sealed_copy(folder: io.Folder, open: Segment) {
+  var readings = List<Reading>(), sealed = Segment { id: open.id }
+  Source.open(folder, :open, open).check(next => readings.push(next))
+  reading.sort_by_time(edit readings)
+  draft = segment_file.extend(edit sealed, :sealed, readings)
+  folder.save_new(draft.name, draft.bytes)
+}
+
+// Takes steps 2 and 3 for each open file that has a sealed copy.
+fn Store.finish_seals(edit self) {
+  copied = Set.of(@folder.list_names("open").filter(name => @folder.exists("sealed/{name}")))
+  if copied.is_empty() { return }
+  @folder.sync("sealed")  // Whoever named a copy may have been killed before syncing the name.
+
+  var seals = Draft(seals_name, @seals_size), still_open = List<Segment>()
+  for segment in @catalog.open {
+    if copied.has("{segment.id}") {
+      seals.add(bytes.encode(check_sealed_copy(@folder, segment)))
+    } else {
+      still_open.push(segment)
+    }
+  }
+
+  if not seals.bytes.is_empty() {
+    append(@folder, seals)
+    save_head(@folder, Head { span: @catalog.span, open: still_open, seals_size: seals.end() })
+    @refresh()
+  }
+
+  for name in copied { @folder.remove("open/{name}") }
+}
+
+// Returns the catalog's entry for an open segment's sealed copy, once that has read back in full.
+fn check_sealed_copy(folder: io.Folder, open: Segment) -> Segment {
+  sealed = Segment { ..open, size: folder.open(State.sealed.file_name(open.id)).size() }
+  Source.open(folder, :sealed, sealed).check(_ => {})
+  sealed
+}
