@@ -178,3 +178,115 @@ test "a span is sealed only once it has ended, by the clock unless a time is giv
       == "9000-01-01T000000Z.partition sealed 1 reading\n"
   })
 }
+
+// Crashes and races
+
+// These are in the store at the start of each test below, and the first is sealed.
+const sealed_line = line("KIL,5", "06:50")
+const open_lines = line("KIL,3", "06:30") + line("KIL,8", "07:20")
+
+// A gap's reading, two resends, a reading for an open partition and one for a new partition.
+const backlog = line("KIL,1", "06:10")
+  + sealed_line
+  + line("KIL,8", "07:20")
+  + line("KIL,7", "07:10")
+  + line("KIL,9", "08:00")
+
+const all_lines = line("KIL,1", "06:10")
+  + line("KIL,3", "06:30")
+  + sealed_line
+  + line("KIL,7", "07:10")
+  + line("KIL,8", "07:20")
+  + line("KIL,9", "08:00")
+
+// The store has a sealed partition, its open correction segment, and an open partition.
+fn with_busy_store(scene: fn()) {
+  with_store(() => {
+    _ = output_of("load db", sealed_line)
+    _ = output_of(seal_all)
+    _ = output_of("load db", open_lines)
+    scenarios.write_file("backlog", backlog)
+    scenarios.write_file("rival", line("KIL,1", "09:00", 2) + line("KIL,7", "07:10"))
+    scene()
+  })
+}
+
+fn sealed_files() -> Map<Text, List<u8>> {
+  var files = scenarios.main_host().edit_disk(disk => copy disk.files)
+  files.retain((name, _) => name.contains("db/sealed/2027"))
+  files
+}
+
+test "whatever fails, a batch is stored whole or not at all" with scenarios {
+  with_busy_store(() => check_all_or_nothing("load db backlog", reads: ["query db", "status db"]))
+}
+
+test "whatever fails, a segment is sealed whole or not at all" with scenarios {
+  seal_one = "seal db --before 2027-01-06T07:00:00Z"
+  with_busy_store(() => check_all_or_nothing(seal_one, reads: ["query db", "status db"]))
+}
+
+// A crash may leave one of them sealed and the other open, which `status` would show.
+test "whatever fails, sealing two segments changes no query's answer" with scenarios {
+  with_busy_store(() => check_all_or_nothing(seal_all, reads: ["query db"]))
+}
+
+test "whatever fails, nothing acknowledged is lost or doubled, and no sealed file changes"
+    with scenarios {
+  with_busy_store(() => {
+    var answers = "", sealed = List<Map<Text, List<u8>>>()
+    simulate(
+      () => for command in [seal_all, "load db backlog", "load db backlog", seal_all] {
+        answers.add(run_command(command).stdout)
+        sealed.push(sealed_files())
+      }
+    )
+
+    scenarios.power_loss()
+    found = output_of("query db").lines()
+    expect found == all_lines.lines().filter(text => found.has(text))
+    for text in (sealed_line + open_lines).lines() { expect found.has(text) }
+    for answer in answers.lines() {
+      identity = answer.strip_suffix("stored") else answer.strip_suffix("duplicate") else continue
+      expect found.any(text => text.starts_with(identity))
+    }
+
+    _ = output_of("load db backlog")
+    _ = output_of(seal_all)
+    expect output_of("query db") == all_lines
+    now = sealed_files()
+    for earlier in sealed {
+      for name, contents in earlier { expect now.get(name) == contents }
+    }
+  })
+}
+
+test "a load after a seal that failed at any point loses nothing" with scenarios {
+  with_busy_store(() => {
+    simulate(() => { _ = run_command(seal_all) })
+    expect output_of("query db") == line("KIL,3", "06:30") + sealed_line + line("KIL,8", "07:20")
+    sealed = sealed_files()
+
+    expect output_of("load db backlog")
+      == "KIL,1,stored\nKIL,5,duplicate\nKIL,8,duplicate\nKIL,7,stored\nKIL,9,stored\n"
+    scenarios.power_loss()
+    expect output_of("query db") == all_lines
+    expect sealed_files() == sealed
+  })
+}
+
+table Concurrent | arguments: Str {
+  load           | "load db backlog"
+  rival_load     | "load db rival"
+  seal           | seal_all
+  query          | "query db"
+  status         | "status db"
+}
+
+test "two commands at once act as if one ran after the other" with scenarios {
+  first = each(Concurrent.all)
+  second = each(Concurrent.all)
+  with_busy_store(() => {
+    check_concurrent(first.arguments, second.arguments, reads: ["query db", "status db"])
+  })
+}
