@@ -290,3 +290,68 @@ test "two commands at once act as if one ran after the other" with scenarios {
     check_concurrent(first.arguments, second.arguments, reads: ["query db", "status db"])
   })
 }
+
+// A model
+
+// There are few choices, so that identities and times often collide.
+table Station | label: Str {
+  kil         | "KIL"
+  mlo         | "MLO"
+}
+
+type Few = Int where 0 <= it <= 5
+data Sent { station: Station, sequence: Few, half_hour: Few, is_high: Bool }
+type Step = load(List<Sent>) | seal(before: Few) | query(from: Few, to: Few)
+type Steps = List<Step> where it.size <= 12
+
+fn time_at(half_hour: Int) -> Text { "2027-01-06T0{half_hour / 2}:{half_hour % 2 * 3}0:00Z" }
+
+fn Sent.identity(self) -> Text { "{@station.label},{@sequence}" }
+fn Sent.line(self) -> Text { "{@identity()},{time_at(@half_hour)},{Int(@is_high)}\n" }
+
+fn model_query(kept: [Sent], from: Int, to: Int) -> Text {
+  kept
+    .filter(sent => from <= sent.half_hour < to)
+    .sorted_by(sent => (sent.half_hour, sent.identity()))
+    .map(sent => sent.line())
+    .join("")
+}
+
+test "the store acts as a plain list that keeps each identity's first reading" (steps: Steps)
+    with scenarios {
+  with_store(() => {
+    var kept = List<Sent>()
+    for step in steps {
+      match step {
+        :load(batch) => {
+          var answers = ""
+          for sent in batch {
+            is_new = not kept.any(other => other.identity() == sent.identity())
+            verdict = if is_new {
+              "stored"
+            } else if kept.has(sent) {
+              "duplicate"
+            } else {
+              "conflict"
+            }
+
+            answers.add("{sent.identity()},{verdict}\n")
+            if is_new { kept.push(sent) }
+          }
+
+          result = run_command("load db", input: batch.map(sent => sent.line()).join(""))
+          expect result.stdout == answers
+          expect result.exit_code == Int(answers.contains("conflict"))
+        }
+        :seal(before) => { _ = output_of("seal db --before {time_at(before)}") }
+        :query(a, b) => {
+          (from, to) = (min(a, b), max(a, b))
+          expect output_of("query db --from {time_at(from)} --to {time_at(to)}")
+            == model_query(kept, from, to)
+        }
+      }
+    }
+
+    expect output_of("query db") == model_query(kept, 0, 6)
+  })
+}
