@@ -9,6 +9,7 @@ import ./load
 import ./query { Query }
 import ./segment_file { State, TimeRange }
 import ./store { Store, Unusable }
+import ./verify
 
 // Stores ground tremor readings by time.
 type Command =
@@ -17,6 +18,7 @@ type Command =
   | seal(store: cli.File, Seal)                   // seal the files of spans that have ended
   | query(store: cli.File, Filter)                // print readings in time order
   | status(store: cli.File)                       // list the partitions and correction segments
+  | verify(store: cli.File)                       // read every file, and report any damage
 
 data Init {
   span: WholeSeconds = 1h,  // the time that each partition covers
@@ -88,6 +90,12 @@ fn run(command: Command) -> Exit {
       query.print(Store.open_to_read(folder.path()), Query { range, station: filter.station })
     }
     :status(folder) => status(Store.open_to_read(folder.path()))
+    :verify(folder) => {
+      findings = verify.verify(Store.open_to_read(folder.path()))
+      for problem in findings.problems { _ = report(:damaged, problem) }
+      if not findings.problems.is_empty() { return :damaged }
+      Console.print("ok: {findings.readings.with_noun("reading", "readings")}")
+    }
   }
 
   :done

@@ -291,6 +291,73 @@ test "two commands at once act as if one ran after the other" with scenarios {
   })
 }
 
+// Damage
+
+const store_files: List<Text> = [
+  "head",
+  "seals",
+  "sealed/2027-01-06T060000Z.partition",
+  "open/2027-01-06T060000Z.correction-1",
+  "open/2027-01-06T070000Z.partition",
+]
+
+type Harm = flip_first | flip_middle | flip_last | cut_short | empty | remove
+
+fn harm(name: Str, how: Harm) {
+  path = "db/{name}"
+  var contents = scenarios.read_file_bytes(path) else panic("the store has that file")
+  match how {
+    :flip_first => contents[0] ^= 1
+    :flip_middle => contents[contents.size / 2] ^= 1
+    :flip_last => contents[contents.size - 1] ^= 1
+    :cut_short => contents.truncate(contents.size - 1)
+    :empty => contents.clear()
+    :remove => return scenarios.remove_file(path)
+  }
+
+  scenarios.write_file(path, contents)
+}
+
+test "every command that needs a damaged file names it, and no resend is answered" with scenarios {
+  name = each(store_files)
+  how = each(Harm.all)
+  with_busy_store(() => {
+    harm(name, how)
+    for command in ["verify db", "query db", "load db"] {
+      result = run_command(command, input: sealed_line + open_lines)
+      expect result.exit_code == 3 and result.stderr.starts_with("tremor: {name} is damaged: ")
+      if command != "query db" { expect result.stdout == "" }
+    }
+  })
+}
+
+test "one damaged open file doesn't stop other spans from being sealed and read" with scenarios {
+  with_busy_store(() => {
+    harm("open/2027-01-06T060000Z.correction-1", :remove)
+    expect run_command(seal_all) == CommandResult {
+      ..error(3, "open/2027-01-06T060000Z.correction-1 is damaged: it's missing"),
+      stdout: "2027-01-06T070000Z.partition sealed 1 reading\n",
+    }
+
+    expect output_of("query db --from 2027-01-06T07:00:00Z") == line("KIL,8", "07:20")
+  })
+}
+
+test "a new reading isn't added to a file that has lost its end" with scenarios {
+  with_busy_store(() => {
+    harm("open/2027-01-06T070000Z.partition", each(Harm.cut_short, Harm.remove))
+    result = run_command("load db", input: line("MLO,1", "07:00"))
+    expect result.exit_code == 3 and result.stdout == ""
+  })
+}
+
+test "init doesn't start afresh in a store that has lost its head" with scenarios {
+  with_busy_store(() => {
+    harm("head", :remove)
+    expect run_command("init db") == error(3, "head is damaged: it's missing")
+  })
+}
+
 // A model
 
 // There are few choices, so that identities and times often collide.
@@ -353,5 +420,6 @@ test "the store acts as a plain list that keeps each identity's first reading" (
     }
 
     expect output_of("query db") == model_query(kept, 0, 6)
+    expect output_of("verify db").starts_with("ok: {kept.size} reading")
   })
 }

@@ -1,4 +1,5 @@
 import system { FakeDisk }
+import ./verify
 
 with Fs, Disk, FileInfo, FileControl = FakeDisk.new()
 
@@ -43,4 +44,23 @@ test "a reading that a failed batch didn't store isn't taken for a duplicate" {
   expect store.add(batch) == [:stored, :stored]
   var next = open_store()
   expect next.add(batch) == [:duplicate, :duplicate]
+}
+
+// Commits a reading to the span of `hour` with none of `add`'s checks, as a bug might.
+fn Store.plant(edit self, planted: Reading, hour: Int) {
+  var segment = @catalog.destination(catalog.span_start(3600, reading("KIL,0", hour).time))
+  append(@folder, segment_file.extend(edit segment, :open, [planted]))
+  @catalog.put_open(segment)
+  save_head(@folder, @head())
+}
+
+test "verify finds a doubled or misfiled reading, though every checksum is right" {
+  var store = open_store()
+  _ = store.add([reading("KIL,1"), reading("KIL,2")])
+  store.plant(reading("KIL,1", hour: 7), hour: 7)
+  store.plant(reading("KIL,3", hour: 9), hour: 8)
+  expect verify.verify(store).problems == [
+    "open/2027-01-06T080000Z.partition is damaged: KIL,3,2027-01-06T09:30:00Z,1 is outside its span",
+    "KIL,1 is stored twice",
+  ]
 }

@@ -1,0 +1,38 @@
+// The verify command: reads every file in full, and looks for what should never be there.
+import ./catalog
+import ./frames { Damaged }
+import ./store { SegmentFile, Store }
+
+pub data Findings { readings: Int, problems: List<Text> }
+
+pub fn verify(store: Store) -> Findings {
+  var numbers = Map<Text, List<u64>>(), problems = List<Text>()
+  for file in store.files() {
+    check_file(store, file, edit numbers) catch Damaged(damage) { problems.push("{damage}") }
+  }
+
+  var readings = 0
+  for station, edit sequences in numbers {
+    readings += sequences.size
+    sequences.sort()
+    for at in 1..sequences.size {
+      if sequences[at] == sequences[at - 1] {
+        problems.push("{station},{sequences[at]} is stored twice")
+      }
+    }
+  }
+
+  Findings { readings, problems }
+}
+
+// Adds the sequence number of each of the file's readings to its station's list.
+fn check_file(store: Store, file: SegmentFile, edit numbers: Map<Text, List<u64>>) {
+  id = file.segment.id
+  store.source(file).check(reading => {
+    if catalog.span_start(store.catalog.span, reading.time) != id.start {
+      fail Damaged { file: file.state.file_name(id), problem: "{reading} is outside its span" }
+    }
+
+    numbers.get_or_insert(reading.station, []).push(reading.sequence)
+  })
+}
