@@ -14,9 +14,21 @@ pub type Ledger {
   // How many of a station's readings in a segment are known. When that's as many as the catalog
   // says it has, there's no need to read the segment.
   counts: Map<(SegmentId, Text), Size> = Map(),
+
+  capacity: Size,
+  size_before_batch: Size = 0,
 }
 
-pub fn Ledger.new() -> Ledger { Ledger {} }
+pub fn Ledger.new(capacity: Size = 1_000_000) -> Ledger { Ledger { capacity } }
+
+// Forgets everything once there's more than the capacity, so that a load can run for months. The
+// capacity grows to twice what any batch has needed, or a shuffled backlog would have the same
+// segments read again for every batch.
+pub fn Ledger.end_batch(edit self) {
+  @capacity = max(@capacity, 2 * (@known.size - @size_before_batch))
+  if @known.size > @capacity { self = Ledger(@capacity) }
+  @size_before_batch = @known.size
+}
 
 // There's a verdict for each reading of a batch, and `fresh` has the ones to store.
 pub data Judgment { verdicts: List<Verdict> = [], fresh: List<Reading> = [] }

@@ -36,3 +36,15 @@ test "a segment is recalled only for numbers in its range, and again only if it 
   segment.record(reading("KIL,4"))
   expect ledger.stations_to_recall(segment, inside).keys() == ["KIL"]
 }
+
+test "a ledger forgets past its capacity, but has room for twice the largest batch" {
+  var ledger = Ledger(capacity: 3), sizes = List<Int>(), next = 0
+  for count in [1, 1, 1, 1, 5, 5, 1] {
+    _ = ledger.judge(List.filled_by(count, n => reading("KIL,{next + n}")))
+    next += count
+    ledger.end_batch()
+    sizes.push(ledger.known.size)
+  }
+
+  expect sizes == [1, 2, 3, 0, 5, 10, 0]
+}

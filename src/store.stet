@@ -106,6 +106,7 @@ pub fn Store.add(edit self, batch: [Reading]) -> List<Verdict> {
 
   if not judgment.fresh.is_empty() { save_head(@folder, @head()) }
 
+  ledger.end_batch()
   @ledger = ledger
   judgment.verdicts
 }

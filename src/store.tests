@@ -64,3 +64,30 @@ test "verify finds a doubled or misfiled reading, though every checksum is right
     "KIL,1 is stored twice",
   ]
 }
+
+type Few = Int where 0 <= it <= 7
+data Turn { by_first: Bool, number: Few, hour: Few, then_seal: Bool }
+
+test "two runs that keep forgetting what's stored still judge as a plain map does" (
+  turns: List<Turn>,
+) {
+  var first = open_store(), second = open_store(), kept = Map<Int, Reading>()
+  (first.ledger, second.ledger) = (Ledger(capacity: 0), Ledger(capacity: 3))
+  for turn in turns {
+    edit store = if turn.by_first { first } else { second }
+    sent = reading("KIL,{turn.number}", turn.hour % 3)
+    expected: Verdict = match kept.get(turn.number) {
+      none => :stored
+      some(original) => if original == sent { :duplicate } else { :conflict(original.contents()) }
+    }
+
+    expect store.add([sent]) == [expected]
+    _ = kept.get_or_insert(turn.number, sent)
+    if turn.then_seal {
+      expect store.seal(reading("KIL,0", 23).time).damage.is_empty()
+    }
+  }
+
+  expect verify.verify(Store.open_to_read("db"))
+    == verify.Findings { readings: kept.size, problems: [] }
+}
