@@ -13,6 +13,9 @@ pub fn seconds_of(time: Timestamp) -> Int { time.to_parts().0 }
 
 // Returns the start of the span that the time is in.
 pub fn span_start(span: Span, time: Timestamp) -> Timestamp {
+  claim result <= time and seconds_of(time) < seconds_of(result) + span
+  claim (seconds_of(result) - first_second) % span == 0 and result.to_parts().1 == 0
+
   second = seconds_of(time)
   start = second - (second - first_second) % span
   Timestamp.from_stand_in((start, 0)) else panic("a span starts between year 0 and its times")
@@ -45,7 +48,19 @@ pub Segment is Bytes { is_saved = true }
 
 pub fn Segment.count(self) -> Int { @stations.values().sum(holding => holding.count) }
 
+pub spec fn Segment.may_hold(self, station: Str, number: u64) -> Bool {
+  @stations.get(station) is some(holding) and holding.lowest <= number <= holding.highest
+}
+
 pub fn Segment.record(edit self, reading: Reading) {
+  // No resend can be missed for falling outside its segment's range.
+  claim @may_hold(reading.station, reading.sequence)
+  claim every station: Text {
+    every number: u64 {
+      if (old self).may_hold(station, number) { @may_hold(station, number) }
+    }
+  }
+
   number = reading.sequence
   empty = Holding { lowest: number, highest: number, count: 0 }
   edit holding = @stations.get_or_insert(reading.station, empty)
@@ -60,10 +75,18 @@ pub data Catalog { span: Span, open: List<Segment> = [], sealed: List<Segment> =
 // Returns the segment for a span's new readings: its partition until that's sealed, and then a
 // correction segment.
 pub fn Catalog.destination(self, start: Timestamp) -> Segment {
+  claim result.id.start == start
+
+  // It's an open segment, or a new one whose name no file has.
+  claim @open.has(result)
+    or (result.size == 0 and every other in @open + @sealed { other.id != result.id })
+
   if @open.first_where(segment => segment.id.start == start) is some(open) { return open }
 
   var number: Size = 0
-  for segment in @sealed {
+  for done, segment in @sealed {
+    invariant every other in @sealed[..done] { other.id.start != start or other.id.number < number }
+
     if segment.id.start == start { number = max(number, segment.id.number + 1) }
   }
 

@@ -34,6 +34,17 @@ pub fn Ledger.end_batch(edit self) {
 pub data Judgment { verdicts: List<Verdict> = [], fresh: List<Reading> = [] }
 
 fn Ledger.judge_one(edit self, reading: Reading) -> Verdict {
+  claim match (old @known).get(reading.identity()) {
+    none => result is :stored and @known.get(reading.identity()) == reading.contents()
+    some(first) => result == if first == reading.contents() { :duplicate } else { :conflict(first) }
+  }
+
+  claim every other: Identity {
+    if other != reading.identity() or (old @known).has(other) {
+      @known.get(other) == (old @known).get(other)
+    }
+  }
+
   identity = reading.identity()
   if @known.get(identity) is some(stored) {
     return if stored == reading.contents() { :duplicate } else { :conflict(stored) }
@@ -43,10 +54,75 @@ fn Ledger.judge_one(edit self, reading: Reading) -> Verdict {
   :stored
 }
 
+spec fn is_same(a: Reading, b: Reading) -> Bool {
+  a.station == b.station and a.sequence == b.sequence
+}
+
 // Judges the readings in order, so a batch may resend its own.
 pub fn Ledger.judge(edit self, batch: [Reading]) -> Judgment {
+  claim result.verdicts.size == batch.size
+
+  // Nothing is stored twice.
+  claim every reading in result.fresh { not (old @known).has(reading.identity()) }
+  claim every j in 0..result.fresh.size {
+    every i in 0..j { not is_same(result.fresh[i], result.fresh[j]) }
+  }
+
+  // A reading is stored if its identity is new, whatever its number.
+  claim every j in 0..batch.size {
+    (result.verdicts[j] is :stored)
+      == (not (old @known).has(batch[j].identity())
+        and every i in 0..j { not is_same(batch[i], batch[j]) })
+  }
+
+  // A reading is acknowledged only if those very contents were stored, or are about to be.
+  claim every j in 0..batch.size {
+    if result.verdicts[j] is not :conflict(_) {
+      (old @known).get(batch[j].identity()) == batch[j].contents() or result.fresh.has(batch[j])
+    }
+  }
+
+  // The first version stands.
+  claim every identity, contents in old @known { @known.get(identity) == contents }
+
   var verdicts = List<Verdict>(), fresh = List<Reading>()
-  for reading in batch {
+  for done, reading in batch {
+    invariant verdicts.size == done
+    invariant every identity: Identity {
+      if (old @known).has(identity) { @known.get(identity) == (old @known).get(identity) }
+    }
+
+    invariant every identity: Identity {
+      @known.has(identity)
+        == ((old @known).has(identity) or any i in 0..done { batch[i].identity() == identity })
+    }
+
+    invariant every kept in fresh {
+      not (old @known).has(kept.identity()) and @known.get(kept.identity()) == kept.contents()
+    }
+
+    invariant every identity: Identity {
+      if @known.has(identity) {
+        (old @known).has(identity) or any kept in fresh { kept.identity() == identity }
+      }
+    }
+
+    invariant every j in 0..fresh.size {
+      every i in 0..j { not is_same(fresh[i], fresh[j]) }
+    }
+
+    invariant every j in 0..done {
+      (verdicts[j] is :stored)
+        == (not (old @known).has(batch[j].identity())
+          and every i in 0..j { not is_same(batch[i], batch[j]) })
+    }
+
+    invariant every j in 0..done {
+      if verdicts[j] is not :conflict(_) {
+        (old @known).get(batch[j].identity()) == batch[j].contents() or fresh.has(batch[j])
+      }
+    }
+
     verdict = @judge_one(reading)
     if verdict is :stored { fresh.push(reading) }
     verdicts.push(verdict)
@@ -57,8 +133,15 @@ pub fn Ledger.judge(edit self, batch: [Reading]) -> Judgment {
 
 // A batch's sequence numbers for each station, in order.
 pub type Wanted { numbers: Map<Text, List<u64>> }
+  claim every _, list in @numbers { list.is_sorted() }
+
+spec fn Wanted.has(self, station: Str, number: u64) -> Bool {
+  @numbers.get(station) is some(list) and list.has(number)
+}
 
 pub fn Wanted.new(batch: [Reading]) -> Wanted {
+  claim every reading in batch { result.has(reading.station, reading.sequence) }
+
   var numbers = Map<Text, List<u64>>()
   for reading in batch {
     numbers.get_or_insert(reading.station, []).push(reading.sequence)
@@ -69,6 +152,10 @@ pub fn Wanted.new(batch: [Reading]) -> Wanted {
 }
 
 fn may_hold_any(holding: Holding, numbers: [u64]) -> Bool {
+  claim if numbers.is_sorted() {
+    result == any number in numbers { holding.lowest <= number <= holding.highest }
+  }
+
   first = numbers.partition_point(number => number < holding.lowest)
   first < numbers.size and numbers[first] <= holding.highest
 }
@@ -76,8 +163,26 @@ fn may_hold_any(holding: Holding, numbers: [u64]) -> Bool {
 // Returns the stations whose readings have to be recalled from this segment before a batch can be
 // judged. A station that sends in order is never among them.
 pub fn Ledger.stations_to_recall(self, segment: Segment, wanted: Wanted) -> Set<Text> {
+  // A segment that may hold a wanted reading is passed over only if the ledger has counted them
+  // all.
+  claim every station, holding in segment.stations {
+    every number: u64 {
+      if wanted.has(station, number) and segment.may_hold(station, number) {
+        result.has(station) or @counts.get((segment.id, station)) == holding.count
+      }
+    }
+  }
+
   var stations = Set<Text>()
   for station, numbers in wanted.numbers {
+    invariant every done, list in wanted.numbers {
+      if not _rest.has(done)
+          and segment.stations.get(done) is some(held)
+          and list.any(number => held.lowest <= number <= held.highest) {
+        stations.has(done) or @counts.get((segment.id, done)) == held.count
+      }
+    }
+
     holding = segment.stations.get(station) else continue
     if may_hold_any(holding, numbers) and @counts.get((segment.id, station)) != holding.count {
       stations.add(station)

@@ -27,6 +27,15 @@ pub fn print(store: Store, query: Query) {
 
 // Returns false if the catalog alone shows that none of the segment's readings match.
 fn Query.may_match(self, span: catalog.Span, segment: Segment) -> Bool {
+  claim every next: Reading {
+    if catalog.span_start(span, next.time) == segment.id.start
+        and segment.stations.has(next.station)
+        and @range.includes(next.time)
+        and (@station is none or @station == next.station) {
+      result
+    }
+  }
+
   start = segment.id.start
   if @station is some(station) and not segment.stations.has(station) { return false }
   if @range.to is some(to) and to <= start { return false }

@@ -17,6 +17,9 @@ pub fn Reading.contents(self) -> Contents { Contents { time: @time, value: @valu
 
 // Readings at one instant go by station and number, so the order never depends on their arrival.
 pub fn sort_by_time(edit readings: [Reading]) {
+  claim is_permutation(readings, old readings)
+  claim every at in 1..readings.size { readings[at - 1].time <= readings[at].time }
+
   readings.sort_by(reading => (reading.time, reading.station[..], reading.sequence))
 }
 

@@ -24,9 +24,23 @@ pub fn State.file_name(self, id: SegmentId) -> Text { "{@name}/{id}" }
 // The times from `from` up to but not including `to`. One that's none sets no limit.
 pub data TimeRange { from: Timestamp? = none, to: Timestamp? = none }
 
-pub fn TimeRange.has(self, time: Timestamp) -> Bool { @overlaps(time, time) }
+pub spec fn TimeRange.includes(self, time: Timestamp) -> Bool {
+  (if @from is some(from) { from <= time } else { true })
+    and (if @to is some(to) { time < to } else { true })
+}
+
+pub fn TimeRange.has(self, time: Timestamp) -> Bool {
+  claim result == @includes(time)
+
+  @overlaps(time, time)
+}
 
 fn TimeRange.overlaps(self, earliest: Timestamp, latest: Timestamp) -> Bool {
+  // A block that's skipped has no time that's in the range.
+  claim every time: Timestamp {
+    if earliest <= time <= latest and @includes(time) { result }
+  }
+
   if @from is some(from) and latest < from { return false }
   if @to is some(to) and earliest >= to { return false }
   true
