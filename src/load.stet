@@ -82,6 +82,8 @@ fn refuse_line(line_number: Int, reason: Str, edit tally: Tally) {
 // The verdict comes last on an answer's line, so a line that a kill cuts short acknowledges
 // nothing.
 fn store_and_answer(edit store: Store, batch: Batch, edit tally: Tally) {
+  claim before io.write_stdout(_) { Store.add returned _ }
+
   verdicts = store.add(batch.readings)
   var answers = ""
   for at, verdict in verdicts {

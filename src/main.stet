@@ -11,6 +11,32 @@ import ./segment_file { State, TimeRange }
 import ./store { Store, Unusable }
 import ./verify
 
+// No sealed file is ever rewritten. `save_new` fails if its file exists, and every other call that
+// changes a file is for the head, the list of seals or an open segment.
+claim before io.Folder.save(_, name, _, _, _) { name == "head" }
+
+claim before io.Folder.open_to_write(_, name, _, _, _) {
+  name == "seals" or name.starts_with("open/")
+}
+
+claim before io.Folder.remove(_, name, _) { name.starts_with("open/") }
+
+claim never uses files except [
+  files.read,
+  io.make_folders,
+  io.Folder.open_to_edit,
+  io.Folder.make_folders,
+  io.Folder.lock,
+  io.Folder.sync,
+  io.Folder.save,
+  io.Folder.save_new,
+  io.Folder.remove,
+  io.Folder.open_to_write,
+  io.File.resize,
+  io.File.write_at,
+  io.File.sync,
+]
+
 // Stores ground tremor readings by time.
 type Command =
   | init(store: cli.File, Init)                   // create a store in a folder

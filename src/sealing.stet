@@ -41,6 +41,10 @@ fn save_sealed_copy(folder: io.Folder, open: Segment) {
 
 // Takes steps 2 and 3 for each open file that has a sealed copy.
 fn Store.finish_seals(edit self) {
+  claim before io.Folder.remove(_, _, _) {
+    check_sealed_copy never failed and append never failed and save_head never failed
+  }
+
   copied = Set.of(@folder.list_names("open").filter(name => @folder.exists("sealed/{name}")))
   if copied.is_empty() { return }
   @folder.sync("sealed")  // Whoever named a copy may have been killed before syncing the name.

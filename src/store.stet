@@ -88,6 +88,11 @@ fn Store.head(self) -> Head {
 
 // Stores the batch's new readings, all or none. When it returns, every verdict is durable.
 pub fn Store.add(edit self, batch: [Reading]) -> List<Verdict> {
+  claim if succeeds { io.Folder.sync returned _ and append never failed }
+  claim if succeeds {
+    after append(_, _) returned _ { save_head returned _ }
+  }
+
   _lock = @folder.lock()
   @recover()
 
@@ -166,7 +171,14 @@ pub fn Store.source(self, file: SegmentFile) -> Source {
 
 // Writes the draft after the file's committed bytes, in place of any that a crash left there.
 fn append(folder: io.Folder, draft: Draft) {
-  // It's all there.
+  claim before io.File.resize(_, size) { size == draft.start }
+  claim before io.File.write_at(_, at, _) { at == draft.start }
+  claim if succeeds { io.File.write_at returned _ }
+  claim if succeeds {
+    after io.File.write_at(_, _, _) returned _ { io.File.sync returned _ }
+  }
+
+  // This fails if committed bytes are gone, which `resize` would hide with zeros.
   if draft.start > 0 { _ = frames.Reader.open(folder, draft.name, end: draft.start) }
   file = folder.open_to_write(draft.name, create: draft.start == 0)
   file.resize(draft.start)
@@ -187,6 +199,8 @@ fn read_seals(folder: io.Folder, start: Size, end: Size) -> List<Segment> {
 }
 
 fn save_head(folder: io.Folder, head: Head) {
+  claim if succeeds { io.Folder.save(durable: true) returned _ }
+
   var draft = Draft(head_name)
   draft.add(bytes.encode(head))
   folder.save(head_name, draft.bytes)
