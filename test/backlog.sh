@@ -1,0 +1,34 @@
+#!/bin/sh
+# Three days of readings from four stations, a million in all. One station's come late and shuffled,
+# after the partitions are sealed, and then everything is resent.
+set -eu
+
+awk 'BEGIN {
+  for (s = 0; s < 3 * 86400; s++) for (station = 0; station < 4; station++)
+    printf "ST%d,%d,2027-01-%02dT%02d:%02d:%02dZ,%d.5\n", station, s,
+      1 + int(s / 86400), int(s / 3600) % 24, int(s / 60) % 60, s % 60, (s * 31 + station) % 1000
+}' > all
+grep -v '^ST2,' all > on_time
+grep '^ST2,' all | awk 'BEGIN { srand(1) } { print rand(), $0 }' | sort | cut -d ' ' -f 2 > late
+
+# Loads a file through a pipe, and expects every line to get the given verdict.
+expect_load() {
+  cat "$1" | "$PROGRAM" load db > answers
+  cut -d , -f 1,2 "$1" | sed "s/\$/,$2/" | cmp - answers
+}
+
+"$PROGRAM" init db
+expect_load on_time stored
+"$PROGRAM" seal db --before 2028-01-01T00:00:00Z > sealed
+test "$(wc -l < sealed)" -eq 72
+cksum db/sealed/*.partition > checksums
+
+expect_load late stored
+"$PROGRAM" query db | cmp - all
+"$PROGRAM" seal db --before 2028-01-01T00:00:00Z > sealed
+test "$(grep -c correction-1 sealed)" -eq 72
+
+expect_load all duplicate
+"$PROGRAM" query db | cmp - all
+cksum db/sealed/*.partition | cmp - checksums
+test "$("$PROGRAM" verify db)" = 'ok: 1,036,800 readings'
