@@ -40,3 +40,8 @@ test "zeros, and frames from another file or offset, are damage" {
   expect read_back(draft.bytes, draft.end(), name: "other") fails Damaged { .. }
   expect read_back(draft.bytes + draft.bytes, 2 * draft.end()) fails Damaged { .. }
 }
+
+// Stores on disk depend on these bytes. The checksum was worked out by another program.
+test "a frame's layout doesn't change" {
+  expect draft_of([[7, 9]]).bytes == [2, 0, 0, 0, 0, 0, 0, 0, 0xba, 0x4, 0xc4, 0xe3, 7, 9]
+}

@@ -351,6 +351,19 @@ test "a new reading isn't added to a file that has lost its end" with scenarios 
   })
 }
 
+test "an open file is kept if its sealed copy doesn't read back" with scenarios {
+  with_busy_store(() => {
+    name = "sealed/2027-01-06T070000Z.partition"
+    scenarios.write_file("db/{name}", each("", "junk"))
+    result = run_command(each(seal_all, "load db backlog"))
+    expect result.exit_code == 3 and result.stderr.starts_with("tremor: {name} is damaged: ")
+
+    scenarios.remove_file("db/{name}")
+    _ = output_of(seal_all)
+    expect output_of("query db --from 2027-01-06T07:00:00Z") == line("KIL,8", "07:20")
+  })
+}
+
 test "init doesn't start afresh in a store that has lost its head" with scenarios {
   with_busy_store(() => {
     harm("head", :remove)
