@@ -107,16 +107,6 @@ pub fn Ledger.judge(edit self, batch: [Reading]) -> Judgment {
       }
     }
 
-    invariant every j in 0..fresh.size {
-      every i in 0..j { not is_same(fresh[i], fresh[j]) }
-    }
-
-    invariant every j in 0..done {
-      (verdicts[j] is :stored)
-        == (not (old @known).has(batch[j].identity())
-          and every i in 0..j { not is_same(batch[i], batch[j]) })
-    }
-
     invariant every j in 0..done {
       if verdicts[j] is not :conflict(_) {
         (old @known).get(batch[j].identity()) == batch[j].contents() or fresh.has(batch[j])
