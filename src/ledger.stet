@@ -62,7 +62,8 @@ spec fn is_same(a: Reading, b: Reading) -> Bool {
 pub fn Ledger.judge(edit self, batch: [Reading]) -> Judgment {
   claim result.verdicts.size == batch.size
 
-  // Nothing is stored twice.
+  // Nothing is made up, and nothing is stored twice.
+  claim every reading in result.fresh { batch.has(reading) }
   claim every reading in result.fresh { not (old @known).has(reading.identity()) }
   claim every j in 0..result.fresh.size {
     every i in 0..j { not is_same(result.fresh[i], result.fresh[j]) }
