@@ -12,3 +12,20 @@
 5. A sealed file is never rewritten.
 6. A query gives exactly the readings in its range, in time order, whichever files hold them.
 7. A damaged file is reported. It never passes for fewer readings, or for other ones.
+
+## Other rules
+- A resend is a duplicate if its time and value mean the same, however they're spelled. One with another time is a conflict, even if that time is in another span.
+- A station's name is case-sensitive, and has no commas, double quotes, spaces or control characters. A sequence number is from 0 to 2^64 - 1.
+- Times are kept to the nanosecond, in years 0 to 9999, and printed in UTC. Further digits are dropped, and a leap second counts as the next second.
+- A value is rounded to the nearest 64-bit float, and has to be finite. -0 is 0.
+- Input has no header line. Blank lines, spaces around a line, CR LF and a byte-order mark are ignored.
+- A malformed line is reported on standard error, and gets no answer on standard output. A last line with no newline counts as malformed, since its value may be cut short.
+- A load commits 4 MiB of input at a time, or what has arrived within 100 ms. One that fails or is killed keeps its earlier batches, and may have stored one that it didn't answer.
+- Spans are whole seconds, counted from the start of year 0, so one that divides a day lines up with midnight UTC.
+- A span with no readings has no file and isn't sealed, so its first readings make a partition however late they are.
+- Late readings for a span share one correction segment until the next seal, and then a new one is started.
+- A seal of several segments that's cut off may have sealed only some. One that meets a damaged open file seals the others, and exits with 3.
+- If a file in sealed/ doesn't read back while its open file is still listed, loads and seals stop until it's removed.
+- Readings at the same instant are printed by station and then by number.
+- A query has every reading that was acknowledged before it began, and may have some later ones. If it meets damage, it stops with 3 after printing the earlier spans.
+- Running init again with the same span does nothing, and with another span is refused.
