@@ -343,11 +343,53 @@ test "one damaged open file doesn't stop other spans from being sealed and read"
   })
 }
 
-test "a new reading isn't added to a file that has lost its end" with scenarios {
+test "a new reading is refused if any file that its query would need is damaged" with scenarios {
+  name = each(store_files)
+  how = each(Harm.all)
   with_busy_store(() => {
-    harm("open/2027-01-06T070000Z.partition", each(Harm.cut_short, Harm.remove))
-    result = run_command("load db", input: line("MLO,1", "07:00"))
+    harm(name, how)
+    clock = if name.contains("T07") { "07:00" } else { "06:00" }
+    result = run_command("load db", input: line("MLO,1", clock))
     expect result.exit_code == 3 and result.stdout == ""
+    expect result.stderr.starts_with("tremor: {name} is damaged: ")
+  })
+}
+
+test "a flipped bit in a heading stops new readings for that span, and for no other"
+    with scenarios {
+  with_store(() => {
+    _ = output_of("load db", line("A,1", "06:00") + line("A,2", "06:01") + line("A,3", "06:02"))
+    name = "open/2027-01-06T060000Z.partition"
+    var contents = scenarios.read_file_bytes("db/{name}") else panic("the load made that file")
+    contents[14] ^= 1
+    scenarios.write_file("db/{name}", contents)
+
+    expect run_command("load db", input: line("A,9", "06:30"))
+      == error(3, "{name} is damaged: the checksum at byte 0 is wrong")
+    expect scenarios.read_file_bytes("db/{name}") == contents
+
+    expect output_of("load db", line("A,10", "07:00")) == "A,10,stored\n"
+    expect output_of("query db --from 2027-01-06T07:00:00Z") == line("A,10", "07:00")
+  })
+}
+
+test "a load that keeps running finds damage to new bytes at once, and to old ones in a minute"
+    with scenarios {
+  (how, pause) = each((Harm.flip_last, 0s), (Harm.flip_first, 1m))
+  with_store(() => {
+    live = start_command("load db")
+    for identity in ["KIL,1", "KIL,2"] {
+      live.type_text(line(identity, "06:10"))
+      expect becomes_true(1s, () => live.stdout().ends_with("{identity},stored\n"))
+    }
+
+    _ = output_of("load db", line("MLO,1", "06:20"))
+    harm("open/2027-01-06T060000Z.partition", how)
+    scenarios.wait(pause)
+
+    live.type_text(line("KIL,3", "06:30"))
+    expect live.wait_for_exit(1s) == 3
+    expect live.stdout() == "KIL,1,stored\nKIL,2,stored\n"
   })
 }
 

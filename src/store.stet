@@ -10,6 +10,7 @@ import io
 import time { Timestamp }
 import ./catalog { Catalog, Segment, Span }
 import ./frames { Damaged, Draft }
+import ./inspector { Inspector }
 import ./ledger { Ledger, Verdict, Wanted }
 import ./reading { Reading }
 import ./segment_file { Source, State, TimeRange }
@@ -26,6 +27,7 @@ pub type Store {
   pub readonly catalog: Catalog,
   seals_size: Size,
   ledger: Ledger,
+  inspector: Inspector,
 }
 
 pub type Unusable = no_store | other_span(Span)
@@ -67,7 +69,7 @@ fn Store.of(take folder: io.Folder) -> Store {
     sealed: read_seals(folder, 0, head.seals_size),
   }
 
-  Store { folder, catalog, seals_size: head.seals_size, ledger: Ledger() }
+  Store { folder, catalog, seals_size: head.seals_size, ledger: Ledger(), inspector: Inspector() }
 }
 
 // Catches up with what has been committed.
@@ -103,6 +105,7 @@ pub fn Store.add(edit self, batch: [Reading]) -> List<Verdict> {
   for start, readings in judgment.fresh.group_by(
     reading => catalog.span_start(@catalog.span, reading.time)
   ) {
+    @check_span(start)
     var segment = @catalog.destination(start)
     append(@folder, segment_file.extend(edit segment, :open, readings))
     for reading in readings { ledger.count(segment.id, reading) }
@@ -135,6 +138,17 @@ fn Store.recall(self, edit ledger: Ledger, wanted: Wanted) {
         if stations.has(reading.station) { ledger.recall(segment.id, reading) }
       })
     }
+  }
+}
+
+// Fails if a query of the span that begins at `start` would meet damage.
+fn Store.check_span(edit self, start: Timestamp) {
+  for segment in @catalog.open {
+    if segment.id.start == start { @inspector.check(@folder, :open, segment) }
+  }
+
+  for segment in @catalog.sealed {
+    if segment.id.start == start { @inspector.check(@folder, :sealed, segment) }
   }
 }
 
