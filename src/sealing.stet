@@ -2,7 +2,7 @@
 //
 // 1. Its readings are sorted and saved in sealed/, under a name that appears only once the file is
 //    whole and durable. That file is never written again.
-// 2. The sealed file is read back, and a commit lists it in place of the open one.
+// 2. The sealed file is read back and compared, and a commit lists it in place of the open one.
 // 3. The open file is removed.
 //
 // Readers go by the head, so they see one of the two files and never both. After a crash, the next
@@ -18,25 +18,22 @@ pub fn Store.seal(edit self, cutoff: Timestamp) -> Sealed {
   _lock = @folder.lock()
   @recover()
 
-  var damage = List<Damaged>()
+  var segments = List<Segment>(), damage = List<Damaged>()
   for segment in @catalog.open {
     if not catalog.has_ended(@catalog.span, segment.id.start, cutoff) { continue }
-    save_sealed_copy(@folder, segment) catch Damaged(found) { damage.push(found) }
+    draft = sealed_draft(@folder, segment) catch Damaged(found) {
+      damage.push(found)
+      continue
+    }
+
+    @folder.save_new(draft.name, draft.bytes)
+    segments.push(check_sealed_copy(@folder, segment, draft))
   }
 
-  earlier = @catalog.sealed.size
-  @finish_seals()
-  var segments = copy @catalog.sealed[earlier..]
+  @commit_seals(segments)
+  for segment in segments { @folder.remove(State.open.file_name(segment.id)) }
   segments.sort_by(segment => segment.id.start)
   Sealed { segments, damage }
-}
-
-fn save_sealed_copy(folder: io.Folder, open: Segment) {
-  var readings = List<Reading>(), sealed = Segment { id: open.id }
-  Source.open(folder, :open, open).check(next => readings.push(next))
-  reading.sort_by_time(edit readings)
-  draft = segment_file.extend(edit sealed, :sealed, readings)
-  folder.save_new(draft.name, draft.bytes)
 }
 
 // Takes steps 2 and 3 for each open file that has a sealed copy.
@@ -49,27 +46,44 @@ fn Store.finish_seals(edit self) {
   if copied.is_empty() { return }
   @folder.sync("sealed")  // Whoever named a copy may have been killed before syncing the name.
 
-  var seals = Draft(seals_name, @seals_size), still_open = List<Segment>()
+  var segments = List<Segment>()
   for segment in @catalog.open {
-    if copied.has("{segment.id}") {
-      seals.add(bytes.encode(check_sealed_copy(@folder, segment)))
-    } else {
-      still_open.push(segment)
-    }
+    if not copied.has("{segment.id}") { continue }
+    segments.push(check_sealed_copy(@folder, segment, sealed_draft(@folder, segment)))
   }
 
-  if not seals.bytes.is_empty() {
-    append(@folder, seals)
-    save_head(@folder, Head { span: @catalog.span, open: still_open, seals_size: seals.end() })
-    @refresh()
-  }
-
+  @commit_seals(segments)
   for name in copied { @folder.remove("open/{name}") }
 }
 
+// Returns all that an open segment's sealed file has to hold.
+fn sealed_draft(folder: io.Folder, open: Segment) -> Draft {
+  var readings = List<Reading>(), sealed = Segment { id: open.id }
+  Source.open(folder, :open, open).check(next => readings.push(next))
+  reading.sort_by_time(edit readings)
+  segment_file.extend(edit sealed, :sealed, readings)
+}
+
 // Returns the catalog's entry for an open segment's sealed copy, once that has read back in full.
-fn check_sealed_copy(folder: io.Folder, open: Segment) -> Segment {
-  sealed = Segment { ..open, size: folder.open(State.sealed.file_name(open.id)).size() }
+fn check_sealed_copy(folder: io.Folder, open: Segment, draft: Draft) -> Segment {
+  if folder.read(draft.name) != draft.bytes {
+    fail Damaged { file: draft.name, problem: "it isn't a copy of its open file" }
+  }
+
+  sealed = Segment { ..open, size: draft.end() }
   Source.open(folder, :sealed, sealed).check(_ => {})
   sealed
+}
+
+// Lists the sealed copies in place of their open segments.
+fn Store.commit_seals(edit self, copies: [Segment]) {
+  if copies.is_empty() { return }
+  var seals = Draft(seals_name, @seals_size)
+  for segment in copies { seals.add(bytes.encode(segment)) }
+  append(@folder, seals)
+
+  ids = Set.of(copies.map(segment => segment.id))
+  open = @catalog.open.filter(segment => not ids.has(segment.id))
+  save_head(@folder, Head { span: @catalog.span, open, seals_size: seals.end() })
+  @refresh()
 }
