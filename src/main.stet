@@ -6,8 +6,8 @@ import time { Timestamp }
 import ./catalog { Segment, Span }
 import ./frames { Damaged }
 import ./load
-import ./query { Query }
-import ./segment_file { State, TimeRange }
+import ./query
+import ./segment_file { Query, State, TimeRange }
 import ./store { Store, Unusable }
 import ./verify
 

@@ -2,10 +2,8 @@
 import io
 import ./catalog { Segment }
 import ./reading { Reading }
-import ./segment_file { TimeRange }
+import ./segment_file { Query }
 import ./store { Store }
-
-pub data Query { range: TimeRange, station: Text? }
 
 // Prints the readings in time order. Spans don't overlap, so it holds one span's at a time.
 pub fn print(store: Store, query: Query) {
@@ -13,10 +11,8 @@ pub fn print(store: Store, query: Query) {
     for files in store.files().chunks_by(file => file.segment.id.start) {
       var found = List<Reading>()
       for file in files {
-        if not query.may_match(store.catalog.span, file.segment) { continue }
-        store.source(file).scan(query.range, next => {
-          if query.station is none or query.station == next.station { found.push(next) }
-        })
+        if not may_match(query, store.catalog.span, file.segment) { continue }
+        found.append(store.source(file).select(query))
       }
 
       reading.sort_by_time(edit found)
@@ -26,19 +22,18 @@ pub fn print(store: Store, query: Query) {
 }
 
 // Returns false if the catalog alone shows that none of the segment's readings match.
-fn Query.may_match(self, span: catalog.Span, segment: Segment) -> Bool {
+fn may_match(query: Query, span: catalog.Span, segment: Segment) -> Bool {
   claim every next: Reading {
     if catalog.span_start(span, next.time) == segment.id.start
         and segment.stations.has(next.station)
-        and @range.includes(next.time)
-        and (@station is none or @station == next.station) {
+        and query.matches(next) {
       result
     }
   }
 
   start = segment.id.start
-  if @station is some(station) and not segment.stations.has(station) { return false }
-  if @range.to is some(to) and to <= start { return false }
-  if @range.from is some(from) and catalog.has_ended(span, start, from) { return false }
+  if query.station is some(station) and not segment.stations.has(station) { return false }
+  if query.range.to is some(to) and to <= start { return false }
+  if query.range.from is some(from) and catalog.has_ended(span, start, from) { return false }
   true
 }

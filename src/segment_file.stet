@@ -1,5 +1,7 @@
 // The layout of a partition's or a correction segment's file, which is a run of blocks. A block is
 // two frames: a heading, which lets a query skip the block, and then its readings.
+part proofs/segment_file
+
 import bytes { Bytes }
 import io
 import time { Timestamp }
@@ -15,6 +17,43 @@ Heading is Bytes { is_saved = true }
 
 data Block { readings: List<Reading> }
 Block is Bytes { is_saved = true }
+
+// A block as it lies in a file.
+spec data StoredBlock {
+  heading: Heading,
+  block: Block,
+  heading_frame: List<u8>,
+  block_frame: List<u8>,
+}
+
+spec fn StoredBlock.bytes(self) -> [u8] { @heading_frame + @block_frame }
+
+// The frames are right, and the heading tells the truth.
+spec fn StoredBlock.is_valid(self) -> Bool {
+  frames.spells(@heading_frame, @heading)
+    and frames.spells(@block_frame, @block)
+    and @heading.size == @block_frame.size
+    and every next in @block.readings { @heading.earliest <= next.time <= @heading.latest }
+}
+
+spec fn bytes_of(blocks: [StoredBlock]) -> [u8] { blocks.flat_map(stored => stored.bytes()) }
+
+spec fn readings_of(blocks: [StoredBlock]) -> [Reading] {
+  blocks.flat_map(stored => stored.block.readings)
+}
+
+spec data Layout { blocks: List<StoredBlock> }
+
+spec fn Layout.describes(self, contents: [u8], readings: [Reading]) -> Bool {
+  contents == bytes_of(@blocks)
+    and readings == readings_of(@blocks)
+    and every stored in @blocks { stored.is_valid() }
+}
+
+// True if the bytes are valid blocks that have just these readings, in this order.
+pub spec fn holds(contents: [u8], readings: [Reading]) -> Bool {
+  any layout: Layout { layout.describes(contents, readings) }
+}
 
 // Each state has a folder of that name.
 pub type State = open | sealed
@@ -46,46 +85,182 @@ fn TimeRange.overlaps(self, earliest: Timestamp, latest: Timestamp) -> Bool {
   true
 }
 
+// The readings in a range of time, from one station or from all.
+pub data Query { range: TimeRange = TimeRange {}, station: Text? = none }
+
+pub spec fn Query.matches(self, next: Reading) -> Bool {
+  @range.includes(next.time) and (@station is none or @station == next.station)
+}
+
+pub spec fn Query.among(self, readings: [Reading]) -> [Reading] {
+  readings.filter(next => @matches(next))
+}
+
 // Returns the blocks that add the readings to the end of a segment's file, and records them in it.
 pub fn extend(edit segment: Segment, state: State, readings: [Reading]) -> Draft {
-  var draft = Draft(state.file_name(segment.id), segment.size)
-  for chunk in readings.chunks(block_readings) {
-    var earliest = chunk[0].time, latest = chunk[0].time
-    for reading in chunk {
-      segment.record(reading)
-      if reading.time < earliest { earliest = reading.time }
-      if reading.time > latest { latest = reading.time }
-    }
+  // No reading is lost or changed, and each block's heading covers its times.
+  claim holds(result.bytes, readings)
+  claim result.name == state.file_name(segment.id) and segment.id == old segment.id
+  claim result.start == old segment.size and segment.size == result.start + result.bytes.size
 
-    block = bytes.encode(Block { readings: chunk })
-    draft.add(bytes.encode(Heading { earliest, latest, size: u64(frames.framed_size(block)) }))
-    draft.add(block)
+  var draft = Draft(state.file_name(segment.id), segment.size)
+  spec var blocks: List<StoredBlock> = []
+  for chunk in readings.chunks(block_readings) {
+    invariant Layout { blocks }.describes(draft.bytes, readings_of(blocks))
+    invariant readings_of(blocks) + _rest.remaining().flat_map(part => part) == readings
+
+    stored = add_block(edit draft, chunk)
+    spec blocks += [stored]
   }
 
+  for reading in readings { segment.record(reading) }
   segment.size = draft.end()
   draft
+}
+
+fn add_block(edit draft: Draft, readings: [Reading]) -> ProofOnly<StoredBlock> {
+  require not readings.is_empty()
+  claim result.is_valid() and result.block.readings == readings
+  claim draft.bytes == old draft.bytes + result.bytes()
+  claim draft.name == old draft.name and draft.start == old draft.start
+
+  var earliest = readings[0].time, latest = readings[0].time
+  for reading in readings {
+    if reading.time < earliest { earliest = reading.time }
+    if reading.time > latest { latest = reading.time }
+  }
+
+  block = Block { readings }
+  payload = bytes.encode(block)
+  heading = Heading { earliest, latest, size: u64(frames.framed_size(payload)) }
+  spec start = draft.bytes.size
+  draft.add(bytes.encode(heading))
+  spec middle = draft.bytes.size
+  draft.add(payload)
+  proof_only(
+    StoredBlock {
+      heading,
+      block,
+      heading_frame: draft.bytes[start..middle],
+      block_frame: draft.bytes[middle..],
+    }
+  )
 }
 
 // An open file, which stays readable even if a seal then removes it.
 pub type Source { pub readonly segment: Segment, reader: frames.Reader }
 
+// True if the file's committed bytes hold these readings, as far as any read has shown.
+pub spec fn Source.holds(self, contents: [u8], readings: [Reading]) -> Bool {
+  io.holds(@reader.file.name, contents)
+    and 0 == @reader.at <= @reader.end <= contents.size
+    and holds(contents[..@reader.end], readings)
+}
+
+spec fn Source.has_layout(self, contents: [u8], layout: Layout) -> Bool {
+  io.holds(@reader.file.name, contents)
+    and 0 == @reader.at <= @reader.end <= contents.size
+    and layout.describes(contents[..@reader.end], readings_of(layout.blocks))
+}
+
 pub fn Source.open(folder: io.Folder, state: State, segment: Segment) -> Source {
+  claim if succeeds {
+    result.reader.file.name == folder.name_of(state.file_name(segment.id))
+      and result.reader.at == 0
+      and result.reader.end == segment.size
+      and identical(result.segment, segment)
+  }
+
   reader = frames.Reader.open(folder, state.file_name(segment.id), end: segment.size)
   Source { segment, reader }
 }
 
-// Visits the segment's readings that are in the range, in the order that they were written.
-pub fn Source.scan<E>(take self, range: TimeRange, visit: fn(Reading) fails E) {
+// Returns those of the next block's readings that match.
+fn Source.read_block(edit self, query: Query) -> List<Reading> {
+  claim @reader.file.name == old @reader.file.name and @reader.end == old @reader.end
+  claim every contents: List<u8> {
+    every stored: StoredBlock {
+      if succeeds
+          and io.holds(@reader.file.name, contents)
+          and stored.is_valid()
+          and appears_at(contents, stored.bytes(), old @reader.at) {
+        result == query.among(stored.block.readings)
+          and @reader.at == old @reader.at + stored.bytes().size
+      }
+    }
+  }
+
+  heading = @reader.read_value<Heading>()
+  if not query.range.overlaps(heading.earliest, heading.latest) {
+    @reader.skip(heading.size)
+    return []
+  }
+
+  var readings = @reader.read_value<Block>().readings
+  readings.retain(
+    next => query.range.has(next.time) and (query.station is none or query.station == next.station)
+  )
+  readings
+}
+
+// Returns the segment's readings that match, in the order that they were written.
+pub fn Source.select(take self, query: Query) -> List<Reading> {
+  claim never uses files except [files.read]
+
+  // If the file holds what `extend` wrote, skipping blocks loses nothing.
+  claim every contents: List<u8> {
+    every readings: List<Reading> {
+      if succeeds and (old self).holds(contents, readings) { result == query.among(readings) }
+    }
+  }
+
+  var found = List<Reading>()
+  spec var done = 0
   while not @reader.is_done() {
-    heading = @reader.read_value<Heading>()
-    if not range.overlaps(heading.earliest, heading.latest) {
-      @reader.skip(heading.size)
-      continue
+    invariant done >= 0
+      and @reader.file.name == old @reader.file.name
+      and @reader.end == old @reader.end
+    invariant every contents: List<u8> {
+      every layout: Layout {
+        if (old self).has_layout(contents, layout) {
+          done <= layout.blocks.size
+            and @reader.at == bytes_of(layout.blocks[..done]).size
+            and found == query.among(readings_of(layout.blocks[..done]))
+        }
+      }
     }
 
-    for reading in @reader.read_value<Block>().readings {
-      if range.has(reading.time) { visit(reading) }
+    found.append(@read_block(query))
+    prove every contents: List<u8> {
+      every layout: Layout {
+        if (old self).has_layout(contents, layout) {
+          found == query.among(readings_of(layout.blocks[..done + 1]))
+        }
+      }
+    } by {
+      prove done < layout.blocks.size
+      next_block(layout.blocks, done, query)
+      prove appears_at(contents, layout.blocks[done].bytes(), bytes_of(layout.blocks[..done]).size)
     }
+
+    spec done += 1
+  }
+
+  prove every contents: List<u8> {
+    every layout: Layout {
+      if (old self).has_layout(contents, layout) { done == layout.blocks.size }
+    }
+  } by {
+    if done < layout.blocks.size { next_block(layout.blocks, done, query) }
+  }
+
+  found
+}
+
+// Visits all the segment's readings, and holds only a block of them at a time.
+pub fn Source.scan<E>(take self, visit: fn(Reading) fails E) {
+  while not @reader.is_done() {
+    for reading in @read_block(Query {}) { visit(reading) }
   }
 }
 
@@ -94,7 +269,7 @@ pub fn Source.check<E>(take self, visit: fn(Reading) fails E) {
   expected = copy @segment.stations
   mismatch = @reader.damaged("it doesn't hold the readings that the catalog lists")
   var found = Segment { id: @segment.id }
-  @scan(TimeRange {}, reading => {
+  @scan(reading => {
     found.record(reading)
     visit(reading)
   })

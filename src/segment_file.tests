@@ -20,9 +20,7 @@ fn write_and_scan(batches: [List<Reading>], range: TimeRange) -> List<Reading> {
   folder.make_folders("open")
   folder.save(State.open.file_name(segment.id), contents)
 
-  var found = List<Reading>()
-  Source.open(folder, :open, segment).scan(range, reading => found.push(reading))
-  found
+  Source.open(folder, :open, segment).select(Query { range })
 }
 
 test "a scan gives just the readings in its range" (times: List<List<u8>>, from: u8?, to: u8?) {

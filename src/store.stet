@@ -13,7 +13,7 @@ import ./frames { Damaged, Draft }
 import ./inspector { Inspector }
 import ./ledger { Ledger, Verdict, Wanted }
 import ./reading { Reading }
-import ./segment_file { Source, State, TimeRange }
+import ./segment_file { Source, State }
 
 const head_name = "head"
 const seals_name = "seals"
@@ -134,7 +134,7 @@ fn Store.recall(self, edit ledger: Ledger, wanted: Wanted) {
     for segment in @segments(state) {
       stations = ledger.stations_to_recall(segment, wanted)
       if stations.is_empty() { continue }
-      Source.open(@folder, state, segment).scan(TimeRange {}, reading => {
+      Source.open(@folder, state, segment).scan(reading => {
         if stations.has(reading.station) { ledger.recall(segment.id, reading) }
       })
     }
