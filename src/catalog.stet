@@ -11,10 +11,23 @@ pub type Span = Int where it >= 1
 
 pub fn seconds_of(time: Timestamp) -> Int { time.to_parts().0 }
 
+// True if a span begins at `start`, and the time falls within it.
+pub spec fn is_in_span(span: Span, start: Timestamp, time: Timestamp) -> Bool {
+  (seconds_of(start) - first_second) % span == 0
+    and start.to_parts().1 == 0
+    and seconds_of(start) <= seconds_of(time) < seconds_of(start) + span
+}
+
+// Spans don't overlap.
+pub proof fn spans_are_apart(span: Span, start: Timestamp, time: Timestamp, later: Timestamp) {
+  require is_in_span(span, start, time), is_in_span(span, later, later), start < later
+  claim time < later
+}
+
 // Returns the start of the span that the time is in.
 pub fn span_start(span: Span, time: Timestamp) -> Timestamp {
   claim result <= time and seconds_of(time) < seconds_of(result) + span
-  claim (seconds_of(result) - first_second) % span == 0 and result.to_parts().1 == 0
+  claim is_in_span(span, result, time)
 
   second = seconds_of(time)
   start = second - (second - first_second) % span
@@ -71,6 +84,18 @@ pub fn Segment.record(edit self, reading: Reading) {
 
 // A span has at most one open segment, which takes its new readings.
 pub data Catalog { span: Span, open: List<Segment> = [], sealed: List<Segment> = [] }
+
+// The readings that each segment's file has. Claims about the store are made for every such value.
+pub spec data OnDisk { segments: SpecMap<SegmentId, List<Reading>> }
+
+pub spec fn OnDisk.of(self, id: SegmentId) -> [Reading] { @segments.get(id) else [] }
+
+// True if each of the readings belongs to the segment's span, and to a station that it lists.
+pub spec fn Segment.covers(self, span: Span, readings: [Reading]) -> Bool {
+  is_in_span(span, @id.start, @id.start) and every next in readings {
+    is_in_span(span, @id.start, next.time) and @stations.has(next.station)
+  }
+}
 
 // Returns the segment for a span's new readings: its partition until that's sealed, and then a
 // correction segment.

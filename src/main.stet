@@ -113,7 +113,7 @@ fn run(command: Command) -> Exit {
     }
     :query(folder, filter) => {
       range = TimeRange { from: filter.from, to: filter.to }
-      query.print(Store.open_to_read(folder.path()), Query { range, station: filter.station })
+      _ = query.print(Store.open_to_read(folder.path()), Query { range, station: filter.station })
     }
     :status(folder) => status(Store.open_to_read(folder.path()))
     :verify(folder) => {

@@ -423,7 +423,7 @@ table Station | label: Str {
 
 type Few = Int where 0 <= it <= 5
 data Sent { station: Station, sequence: Few, half_hour: Few, is_high: Bool }
-type Step = load(List<Sent>) | seal(before: Few) | query(from: Few, to: Few)
+type Step = load(List<Sent>) | seal(before: Few) | query(from: Few, to: Few, station: Station?)
 type Steps = List<Step> where it.size <= 12
 
 fn time_at(half_hour: Int) -> Text { "2027-01-06T0{half_hour / 2}:{half_hour % 2 * 3}0:00Z" }
@@ -466,10 +466,12 @@ test "the store acts as a plain list that keeps each identity's first reading" (
           expect result.exit_code == Int(answers.contains("conflict"))
         }
         :seal(before) => { _ = output_of("seal db --before {time_at(before)}") }
-        :query(a, b) => {
+        :query(a, b, station) => {
           (from, to) = (min(a, b), max(a, b))
-          expect output_of("query db --from {time_at(from)} --to {time_at(to)}")
-            == model_query(kept, from, to)
+          option = if station is some(only) { " --station {only.label}" } else { "" }
+          wanted = kept.filter(sent => station is none or station == sent.station)
+          expect output_of("query db --from {time_at(from)} --to {time_at(to)}{option}")
+            == model_query(wanted, from, to)
         }
       }
     }

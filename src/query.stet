@@ -1,30 +1,162 @@
 // The query command: merges each span's partition with its correction segments.
 import io
-import ./catalog { Segment }
+import ./catalog { OnDisk, Segment, Span }
 import ./reading { Reading }
-import ./segment_file { Query }
-import ./store { Store }
+import ./segment_file { Query, Source }
+import ./store { SegmentFile, Store }
 
-// Prints the readings in time order. Spans don't overlap, so it holds one span's at a time.
-pub fn print(store: Store, query: Query) {
-  io.with_stdout(write => {
-    for files in store.files().chunks_by(file => file.segment.id.start) {
-      var found = List<Reading>()
-      for file in files {
-        if not may_match(query, store.catalog.span, file.segment) { continue }
-        found.append(store.source(file).select(query))
+// True if each file that was read gave its matching readings, as `Source.select` claims to.
+spec fn reads_agree_with(disk: OnDisk) -> Bool {
+  every Source.select(source, query) returned found {
+    found == query.among(disk.of(source.segment.id))
+  }
+}
+
+spec fn are_filed_rightly(files: [SegmentFile], span: Span, disk: OnDisk) -> Bool {
+  every file in files { file.segment.covers(span, disk.of(file.segment.id)) }
+}
+
+// How many times the query should print a reading: once for each copy that's stored, if it matches.
+spec fn times_wanted(next: Reading, query: Query, files: [SegmentFile], disk: OnDisk) -> Int {
+  files.sum(file => query.among(disk.of(file.segment.id)).count_of(next))
+}
+
+spec fn is_in_time_order(readings: [Reading]) -> Bool {
+  every j in 0..readings.size {
+    every i in 0..j { readings[i].time <= readings[j].time }
+  }
+}
+
+spec fn listing(readings: [Reading]) -> [u8] { readings.flat_map(next => "{next}\n".bytes) }
+
+// Prints the readings in time order. Spans don't overlap, so it holds one span's at a time. The
+// result names the readings that were printed, for the claims.
+pub fn print(store: Store, query: Query) -> ProofOnly<List<Reading>> {
+  claim never uses files except [files.read]
+  claim if succeeds { io.printed() == listing(result) }
+  claim every disk: OnDisk {
+    if succeeds
+        and reads_agree_with(disk)
+        and are_filed_rightly(store.files(), store.catalog.span, disk) {
+      is_in_time_order(result) and every next: Reading {
+        result.count_of(next) == times_wanted(next, query, store.files(), disk)
       }
-
-      reading.sort_by_time(edit found)
-      for next in found { write("{next}\n") }
     }
-  })
+  }
+
+  files = store.files()
+  var done = 0
+  spec var shown: List<Reading> = []
+  while done < files.size {
+    invariant 0 <= done <= files.size
+    invariant io.printed() == listing(shown)
+    invariant every disk: OnDisk {
+      if reads_agree_with(disk) and are_filed_rightly(files, store.catalog.span, disk) {
+        every next: Reading {
+          shown.count_of(next) == times_wanted(next, query, files[..done], disk)
+        }
+      }
+    }
+
+    invariant every disk: OnDisk {
+      if reads_agree_with(disk) and are_filed_rightly(files, store.catalog.span, disk) {
+        is_in_time_order(shown)
+          and (done == files.size
+            or every next in shown { next.time < files[done].segment.id.start })
+      }
+    }
+
+    start = files[done].segment.id.start
+    end = files.partition_point(file => file.segment.id.start <= start)
+    prove done < end <= files.size
+    prove every file in files[done..end] { file.segment.id.start == start }
+    found = find(store, files[done..end], query)
+    prove every disk: OnDisk {
+      if reads_agree_with(disk) and are_filed_rightly(files, store.catalog.span, disk) {
+        every next in found {
+          start <= next.time and (end == files.size or next.time < files[end].segment.id.start)
+        }
+      }
+    } by {
+      prove are_filed_rightly(files[done..end], store.catalog.span, disk)
+      prove every next in found { catalog.is_in_span(store.catalog.span, start, next.time) }
+      if end < files.size {
+        later = files[end].segment.id.start
+        prove start < later and catalog.is_in_span(store.catalog.span, later, later)
+        prove every next in found { next.time < later } by {
+          catalog.spans_are_apart(store.catalog.span, start, next.time, later)
+        }
+      }
+    }
+
+    print_lines(found)
+    spec shown += found
+    done = end
+  }
+
+  proof_only(shown)
+}
+
+// Returns the matching readings of one span's files.
+fn find(store: Store, files: [SegmentFile], query: Query) -> List<Reading> {
+  claim if succeeds { is_in_time_order(result) }
+  claim every disk: OnDisk {
+    if succeeds and reads_agree_with(disk) and are_filed_rightly(files, store.catalog.span, disk) {
+      every next: Reading {
+        result.count_of(next) == times_wanted(next, query, files, disk)
+      }
+    }
+  }
+
+  claim every disk: OnDisk {
+    if succeeds and reads_agree_with(disk) and are_filed_rightly(files, store.catalog.span, disk) {
+      every next in result {
+        any file in files {
+          catalog.is_in_span(store.catalog.span, file.segment.id.start, next.time)
+        }
+      }
+    }
+  }
+
+  var found = List<Reading>()
+  for done, file in files {
+    invariant every disk: OnDisk {
+      if reads_agree_with(disk) and are_filed_rightly(files, store.catalog.span, disk) {
+        every next in found {
+          any earlier in files {
+            catalog.is_in_span(store.catalog.span, earlier.segment.id.start, next.time)
+          }
+        }
+      }
+    }
+
+    invariant every disk: OnDisk {
+      if reads_agree_with(disk) and are_filed_rightly(files, store.catalog.span, disk) {
+        every next: Reading {
+          found.count_of(next) == times_wanted(next, query, files[..done], disk)
+        }
+      }
+    }
+
+    if may_match(query, store.catalog.span, file.segment) {
+      found.append(store.source(file).select(query))
+    }
+  }
+
+  reading.sort_by_time(edit found)
+  found
+}
+
+fn print_lines(readings: [Reading]) {
+  claim if succeeds { io.printed() == listing(readings) }
+
+  io.with_stdout(write => for next in readings { write("{next}\n") })
 }
 
 // Returns false if the catalog alone shows that none of the segment's readings match.
-fn may_match(query: Query, span: catalog.Span, segment: Segment) -> Bool {
+fn may_match(query: Query, span: Span, segment: Segment) -> Bool {
   claim every next: Reading {
-    if catalog.span_start(span, next.time) == segment.id.start
+    if catalog.is_in_span(span, segment.id.start, next.time)
         and segment.stations.has(next.station)
         and query.matches(next) {
       result

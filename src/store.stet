@@ -164,10 +164,14 @@ pub data SegmentFile { state: State, segment: read Segment }
 
 // Returns all the segments by time, with each partition before its corrections.
 pub fn Store.files(self) -> List<SegmentFile> {
-  var files = List<SegmentFile>()
-  for state in State.all {
-    for segment in @segments(state) { files.push(SegmentFile { state, segment }) }
+  claim is_permutation(result.map(file => file.segment), @catalog.open + @catalog.sealed)
+  claim every j in 0..result.size {
+    every i in 0..j { result[i].segment.id.start <= result[j].segment.id.start }
   }
+
+  var files = List<SegmentFile>()
+  for segment in @catalog.open { files.push(SegmentFile { state: :open, segment }) }
+  for segment in @catalog.sealed { files.push(SegmentFile { state: :sealed, segment }) }
 
   files.sort_by(file => (file.segment.id.start, file.segment.id.number))
   files
@@ -176,6 +180,8 @@ pub fn Store.files(self) -> List<SegmentFile> {
 // Opens a segment's file. Readers take no lock, so that a slow one holds up no writer. If the
 // segment has been sealed since the catalog was read, this opens the sealed file in its place.
 pub fn Store.source(self, file: SegmentFile) -> Source {
+  claim if succeeds { result.segment.id == file.segment.id }
+
   Source.open(@folder, file.state, file.segment) catch Damaged(damage) {
     sealed_since = read_seals(@folder, @seals_size, read_head(@folder).seals_size)
     sealed = sealed_since.first_where(segment => segment.id == file.segment.id) else fail damage
