@@ -13,8 +13,23 @@ part of store
 // `damage` is why any open segments that were due couldn't be sealed.
 pub data Sealed { segments: List<Segment>, damage: List<Damaged> }
 
+// True if the segment's sealed file has been read, and was just what its open file called for.
+spec fn is_copy_checked(id: SegmentId) -> Bool {
+  any sealed_draft(_, open) returned draft {
+    open.id == id and any io.Folder.read(_, name, _) returned saved {
+      name == draft.name and saved == draft.bytes
+    }
+  }
+}
+
 // Seals the open segment of every span that has ended by `cutoff`.
 pub fn Store.seal(edit self, cutoff: Timestamp) -> Sealed {
+  claim before Store.commit_seals(_, copies) {
+    every sealed in copies { is_copy_checked(sealed.id) }
+  }
+
+  claim before io.Folder.remove(_, _, _) { last Store.commit_seals returned _ }
+
   _lock = @folder.lock()
   @recover()
 
@@ -38,6 +53,11 @@ pub fn Store.seal(edit self, cutoff: Timestamp) -> Sealed {
 
 // Takes steps 2 and 3 for each open file that has a sealed copy.
 fn Store.finish_seals(edit self) {
+  claim before Store.commit_seals(_, copies) {
+    every sealed in copies { is_copy_checked(sealed.id) }
+  }
+
+  claim before io.Folder.remove(_, _, _) { last Store.commit_seals returned _ }
   claim before io.Folder.remove(_, _, _) {
     check_sealed_copy never failed and append never failed and save_head never failed
   }
@@ -58,14 +78,36 @@ fn Store.finish_seals(edit self) {
 
 // Returns all that an open segment's sealed file has to hold.
 fn sealed_draft(folder: io.Folder, open: Segment) -> Draft {
-  var readings = List<Reading>(), sealed = Segment { id: open.id }
-  Source.open(folder, :open, open).check(next => readings.push(next))
+  claim never uses files except [files.read]
+  claim if succeeds {
+    result.name == State.sealed.file_name(open.id) and result.start == 0
+  }
+
+  // It has the open file's readings, with the same times and values, each as often.
+  claim every contents: List<u8> {
+    every held: List<Reading> {
+      if succeeds
+          and io.holds(folder.name_of(State.open.file_name(open.id)), contents)
+          and open.size <= contents.size
+          and segment_file.holds(contents[..open.size], held) {
+        any sorted: List<Reading> {
+          is_permutation(sorted, held) and segment_file.holds(result.bytes, sorted)
+        }
+      }
+    }
+  }
+
+  var readings = Source.open(folder, :open, open).select(Query {}), sealed = Segment { id: open.id }
   reading.sort_by_time(edit readings)
-  segment_file.extend(edit sealed, :sealed, readings)
+  draft = segment_file.extend(edit sealed, :sealed, readings)
+  if sealed.stations != open.stations { fail segment_file.mismatch(:open, open.id) }
+  draft
 }
 
 // Returns the catalog's entry for an open segment's sealed copy, once that has read back in full.
 fn check_sealed_copy(folder: io.Folder, open: Segment, draft: Draft) -> Segment {
+  claim if succeeds { identical(result, Segment { ..open, size: draft.end() }) }
+
   if folder.read(draft.name) != draft.bytes {
     fail Damaged { file: draft.name, problem: "it isn't a copy of its open file" }
   }
@@ -77,6 +119,21 @@ fn check_sealed_copy(folder: io.Folder, open: Segment, draft: Draft) -> Segment 
 
 // Lists the sealed copies in place of their open segments.
 fn Store.commit_seals(edit self, copies: [Segment]) {
+  // A segment leaves the head only if it has a copy, and the head counts the copies' entries.
+  claim before save_head(_, head) {
+    every segment in old @catalog.open {
+      head.open.has(segment) != copies.any(sealed => sealed.id == segment.id)
+    }
+  }
+
+  claim before save_head(_, head) {
+    any append(_, seals) returned _ {
+      seals.name == "seals" and seals.start == old @seals_size and head.seals_size == seals.end()
+    }
+  }
+
+  claim if succeeds and not copies.is_empty() { save_head returned _ }
+
   if copies.is_empty() { return }
   var seals = Draft(seals_name, @seals_size)
   for segment in copies { seals.add(bytes.encode(segment)) }

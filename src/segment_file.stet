@@ -6,7 +6,7 @@ import bytes { Bytes }
 import io
 import time { Timestamp }
 import ./catalog { Segment, SegmentId }
-import ./frames { Draft }
+import ./frames { Damaged, Draft }
 import ./reading { Reading }
 
 const block_readings = 4096
@@ -148,7 +148,7 @@ fn add_block(edit draft: Draft, readings: [Reading]) -> ProofOnly<StoredBlock> {
 }
 
 // An open file, which stays readable even if a seal then removes it.
-pub type Source { pub readonly segment: Segment, reader: frames.Reader }
+pub type Source { pub readonly segment: Segment, state: State, reader: frames.Reader }
 
 // True if the file's committed bytes hold these readings, as far as any read has shown.
 pub spec fn Source.holds(self, contents: [u8], readings: [Reading]) -> Bool {
@@ -172,7 +172,7 @@ pub fn Source.open(folder: io.Folder, state: State, segment: Segment) -> Source 
   }
 
   reader = frames.Reader.open(folder, state.file_name(segment.id), end: segment.size)
-  Source { segment, reader }
+  Source { segment, state, reader }
 }
 
 // Returns those of the next block's readings that match.
@@ -267,12 +267,19 @@ pub fn Source.scan<E>(take self, visit: fn(Reading) fails E) {
 // Visits all the readings, and then fails unless they're the ones that the catalog describes.
 pub fn Source.check<E>(take self, visit: fn(Reading) fails E) {
   expected = copy @segment.stations
-  mismatch = @reader.damaged("it doesn't hold the readings that the catalog lists")
+  damage = mismatch(@state, @segment.id)
   var found = Segment { id: @segment.id }
   @scan(reading => {
     found.record(reading)
     visit(reading)
   })
 
-  if found.stations != expected { fail mismatch }
+  if found.stations != expected { fail damage }
+}
+
+pub fn mismatch(state: State, id: SegmentId) -> Damaged {
+  Damaged {
+    file: state.file_name(id),
+    problem: "it doesn't hold the readings that the catalog lists",
+  }
 }

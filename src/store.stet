@@ -8,12 +8,12 @@ part sealing
 import bytes { Bytes }
 import io
 import time { Timestamp }
-import ./catalog { Catalog, Segment, Span }
+import ./catalog { Catalog, Segment, SegmentId, Span }
 import ./frames { Damaged, Draft }
 import ./inspector { Inspector }
 import ./ledger { Ledger, Verdict, Wanted }
 import ./reading { Reading }
-import ./segment_file { Source, State }
+import ./segment_file { Query, Source, State }
 
 const head_name = "head"
 const seals_name = "seals"

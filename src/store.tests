@@ -139,3 +139,21 @@ test "a true sealed copy is adopted, unless its open file is too damaged to comp
     expect io.list_names("db/open") == ["2027-01-06T060000Z.correction-1"]
   }
 }
+
+test "a file with right checksums and other readings than the catalog's isn't sealed" {
+  var store = open_store()
+  _ = store.add([reading("KIL,1"), reading("KIL,2")])
+  damage = store.swap_open_file([reading("KIL,1"), reading("KIL,3")])
+  expect store.seal(reading("KIL,0", 23).time) == Sealed { segments: [], damage: [damage] }
+  expect io.list_names("db/sealed").is_empty()
+  expect verify.verify(store).problems == ["{damage}"]
+}
+
+// Puts another store's file of the same name in place of the first open one.
+fn Store.swap_open_file(self, readings: [Reading]) -> Damaged {
+  var other = Segment { id: @catalog.open[0].id }
+  draft = segment_file.extend(edit other, :open, readings)
+  expect other.size == @catalog.open[0].size
+  @folder.save(draft.name, draft.bytes)
+  Damaged { file: draft.name, problem: "it doesn't hold the readings that the catalog lists" }
+}
