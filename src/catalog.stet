@@ -120,6 +120,9 @@ pub fn Catalog.destination(self, start: Timestamp) -> Segment {
 
 // Records an open segment that's new or has grown.
 pub fn Catalog.put_open(edit self, take segment: Segment) {
+  claim @open.has(old segment) and @span == old @span and identical(@sealed, old @sealed)
+  claim every other in old @open { other.id == old segment.id or @open.has(other) }
+
   @open.retain(other => other.id != segment.id)
   @open.push(segment)
 }

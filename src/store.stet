@@ -9,6 +9,7 @@ import bytes { Bytes }
 import io
 import time { Timestamp }
 import ./catalog { Catalog, Segment, SegmentId, Span }
+import ./filing { Addition }
 import ./frames { Damaged, Draft }
 import ./inspector { Inspector }
 import ./ledger { Ledger, Verdict, Wanted }
@@ -95,6 +96,18 @@ pub fn Store.add(edit self, batch: [Reading]) -> List<Verdict> {
     after append(_, _) returned _ { save_head returned _ }
   }
 
+  // The verdicts are this batch's, and its fresh readings have been committed.
+  claim if succeeds {
+    any Ledger.judge(_, judged) returned judgment {
+      judged == batch
+        and judgment.verdicts == result
+        and any filing.plan(_, planned) returned additions {
+          planned == judgment.fresh
+            and any Store.commit(_, committed) returned _ { identical(committed, additions) }
+        }
+    }
+  }
+
   _lock = @folder.lock()
   @recover()
 
@@ -102,21 +115,52 @@ pub fn Store.add(edit self, batch: [Reading]) -> List<Verdict> {
   var ledger = replace(edit @ledger, Ledger())
   @recall(edit ledger, Wanted(batch))
   judgment = ledger.judge(batch)
-  for start, readings in judgment.fresh.group_by(
-    reading => catalog.span_start(@catalog.span, reading.time)
-  ) {
-    @check_span(start)
-    var segment = @catalog.destination(start)
-    append(@folder, segment_file.extend(edit segment, :open, readings))
-    for reading in readings { ledger.count(segment.id, reading) }
-    @catalog.put_open(segment)
+  additions = filing.plan(@catalog, judgment.fresh)
+  @commit(additions)
+  for addition in additions {
+    for reading in addition.readings { ledger.count(addition.segment.id, reading) }
   }
-
-  if not judgment.fresh.is_empty() { save_head(@folder, @head()) }
 
   ledger.end_batch()
   @ledger = ledger
   judgment.verdicts
+}
+
+// Appends each addition to its file, and then saves a head that lists them all.
+fn Store.commit(edit self, additions: [Addition]) {
+  proved require additions.all_distinct(addition => addition.segment.id.start)
+
+  claim if succeeds and not additions.is_empty() { save_head returned _ }
+  claim before save_head(_, head) {
+    every addition in additions {
+      head.open.has(addition.segment)
+        and any append(_, draft) returned _ { draft == addition.draft }
+    }
+  }
+
+  // Nothing else is written, and nothing that was committed is dropped.
+  claim before append(_, draft) { additions.any(addition => addition.draft == draft) }
+  claim before save_head(_, head) {
+    head.span == old @catalog.span
+      and head.seals_size == old @seals_size
+      and every segment in old @catalog.open {
+        head.open.has(segment) or additions.any(addition => addition.segment.id == segment.id)
+      }
+  }
+
+  if additions.is_empty() { return }
+  for addition in additions { @check_span(addition.segment.id.start) }
+  for done, addition in additions {
+    invariant every i in 0..done { @catalog.open.has(additions[i].segment) }
+    invariant every i in 0..done {
+      any append(_, draft) returned _ { draft == additions[i].draft }
+    }
+
+    append(@folder, addition.draft)
+    @catalog.put_open(addition.segment)
+  }
+
+  save_head(@folder, @head())
 }
 
 // Every change starts with this, once it has the lock.
@@ -192,7 +236,8 @@ pub fn Store.source(self, file: SegmentFile) -> Source {
 // Writes the draft after the file's committed bytes, in place of any that a crash left there.
 fn append(folder: io.Folder, draft: Draft) {
   claim before io.File.resize(_, size) { size == draft.start }
-  claim before io.File.write_at(_, at, _) { at == draft.start }
+  claim before io.Folder.open_to_write(_, name, _, _, _) { name == draft.name }
+  claim before io.File.write_at(_, at, written) { at == draft.start and written == draft.bytes }
   claim if succeeds { io.File.write_at returned _ }
   claim if succeeds {
     after io.File.write_at(_, _, _) returned _ { io.File.sync returned _ }
@@ -220,6 +265,9 @@ fn read_seals(folder: io.Folder, start: Size, end: Size) -> List<Segment> {
 
 fn save_head(folder: io.Folder, head: Head) {
   claim if succeeds { io.Folder.save(durable: true) returned _ }
+  claim before io.Folder.save(_, name, saved, _, _) {
+    name == "head" and frames.spells(saved, head)
+  }
 
   var draft = Draft(head_name)
   draft.add(bytes.encode(head))

@@ -1,0 +1,58 @@
+// Works out what a batch's new readings add to which files. It uses no ports.
+import time { Timestamp }
+import ./catalog { Catalog, Segment, span_start }
+import ./frames { Draft }
+import ./reading { Reading }
+import ./segment_file { State }
+
+// Readings for one open segment. `segment` is its entry in the catalog once the draft is written.
+pub type Addition {
+  pub readonly segment: Segment,
+  pub readonly readings: List<Reading>,
+  pub readonly draft: Draft,
+}
+  // The draft holds the readings, is for that segment's file, and is counted in its size.
+  claim segment_file.holds(@draft.bytes, @readings)
+  claim @draft.name == State.open.file_name(@segment.id) and @draft.name.starts_with("open/")
+  claim @segment.size == @draft.start + @draft.bytes.size
+
+// True if it goes after all that's committed to its segment, or starts one whose name is free.
+pub spec fn Addition.continues(self, catalog: Catalog) -> Bool {
+  (any earlier in catalog.open { earlier.id == @segment.id and earlier.size == @draft.start })
+    or (@draft.start == 0
+      and every other in catalog.open + catalog.sealed { other.id != @segment.id })
+}
+
+fn Addition.new(catalog: Catalog, start: Timestamp, take readings: List<Reading>) -> Addition {
+  claim result.readings == old readings and result.segment.id.start == start
+  claim result.continues(catalog)
+
+  var segment = catalog.destination(start)
+  draft = segment_file.extend(edit segment, :open, readings)
+  Addition { segment, readings, draft }
+}
+
+// Returns an addition for each span that has any of the readings.
+pub fn plan(catalog: Catalog, readings: [Reading]) -> List<Addition> {
+  // Each reading goes to one segment, which is of its own span, and nothing else goes there.
+  claim every next in readings {
+    any addition in result {
+      addition.segment.id.start == span_start(catalog.span, next.time)
+    }
+  }
+
+  claim result.all_distinct(addition => addition.segment.id.start)
+  claim every addition in result {
+    addition.readings
+      == readings.filter(next => span_start(catalog.span, next.time) == addition.segment.id.start)
+  }
+
+  claim every addition in result { addition.continues(catalog) }
+
+  var additions = List<Addition>()
+  for start, group in readings.group_by(next => span_start(catalog.span, next.time)) {
+    additions.push(Addition(catalog, start, group))
+  }
+
+  additions
+}
