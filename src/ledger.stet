@@ -83,6 +83,14 @@ pub fn Ledger.judge(edit self, batch: [Reading]) -> Judgment {
     }
   }
 
+  // It's refused only if other contents have its identity, and those are what's reported.
+  claim every j in 0..batch.size {
+    @known.get(batch[j].identity()) is some(kept) and match result.verdicts[j] {
+      :conflict(reported) => reported == kept and kept != batch[j].contents()
+      :stored | :duplicate => kept == batch[j].contents()
+    }
+  }
+
   // The first version stands.
   claim every identity, contents in old @known { @known.get(identity) == contents }
 

@@ -1,6 +1,7 @@
 // The load command: stores its input a batch at a time, and answers each line.
 import io
 import tasks
+import ./ledger { Verdict }
 import ./reading { Reading }
 import ./store { Store }
 
@@ -81,12 +82,46 @@ fn refuse_line(line_number: Int, reason: Str, edit tally: Tally) {
 
 // The verdict comes last on an answer's line, so a line that a kill cuts short acknowledges
 // nothing.
+spec fn answer_to(sent: Reading, verdict: Verdict) -> [u8] {
+  word = match verdict {
+    :stored => "stored"
+    :duplicate => "duplicate"
+    :conflict(_) => "conflict"
+  }
+
+  "{sent.station},{sent.sequence},".bytes + word.bytes + ['\n']
+}
+
+spec fn answers_to(batch: [Reading], verdicts: [Verdict]) -> [u8] {
+  range_list(0, min(batch.size, verdicts.size)).flat_map(at => answer_to(batch[at], verdicts[at]))
+}
+
 fn store_and_answer(edit store: Store, batch: Batch, edit tally: Tally) {
-  claim before io.write_stdout(_) { Store.add returned _ }
+  // Each reading is answered, in order, with its own verdict, and only once the batch is stored.
+  claim if succeeds { io.write_stdout.calls.size == 1 }
+  claim before io.write_stdout(printed) {
+    any Store.add(_, sent) returned verdicts {
+      sent == batch.readings
+        and verdicts.size == sent.size
+        and printed == answers_to(sent, verdicts)
+    }
+  }
+
+  // Every conflict counts toward the exit code.
+  claim if succeeds {
+    any Store.add(_, _) returned verdicts {
+      tally.conflict == old tally.conflict + verdicts.count(verdict => verdict is :conflict(_))
+    }
+  }
 
   verdicts = store.add(batch.readings)
   var answers = ""
   for at, verdict in verdicts {
+    invariant answers.bytes
+      == range_list(0, at).flat_map(i => answer_to(batch.readings[i], verdicts[i]))
+    invariant tally.conflict
+      == old tally.conflict + verdicts[..at].count(done => done is :conflict(_))
+
     sent = batch.readings[at]
     answers.add("{sent.station},{sent.sequence},")
     match verdict {

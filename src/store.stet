@@ -96,6 +96,8 @@ pub fn Store.add(edit self, batch: [Reading]) -> List<Verdict> {
     after append(_, _) returned _ { save_head returned _ }
   }
 
+  claim if succeeds { result.size == batch.size }
+
   // The verdicts are this batch's, and its fresh readings have been committed.
   claim if succeeds {
     any Ledger.judge(_, judged) returned judgment {
