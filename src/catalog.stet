@@ -1,7 +1,7 @@
 // The list of a store's files, and the rule for which one a reading goes to. It uses no ports.
 import bytes { Bytes }
 import time { Timestamp }
-import ./reading { Reading }
+import ./reading { Identity, Reading }
 
 // Spans are counted from the earliest time there is, which is a midnight, so that each has a start.
 const first_second = -62_167_219_200
@@ -65,6 +65,17 @@ pub spec fn Segment.may_hold(self, station: Str, number: u64) -> Bool {
   @stations.get(station) is some(holding) and holding.lowest <= number <= holding.highest
 }
 
+pub spec fn Segment.count_for(self, station: Str) -> Int {
+  if @stations.get(station) is some(holding) { holding.count } else { 0 }
+}
+
+// True if the entry has each station's true count, and a range that includes all its numbers.
+pub spec fn Segment.describes(self, readings: [Reading]) -> Bool {
+  (every next in readings { @may_hold(next.station, next.sequence) }) and every station: Text {
+    @count_for(station) == readings.count(next => next.station == station)
+  }
+}
+
 pub fn Segment.record(edit self, reading: Reading) {
   // No resend can be missed for falling outside its segment's range.
   claim @may_hold(reading.station, reading.sequence)
@@ -73,6 +84,12 @@ pub fn Segment.record(edit self, reading: Reading) {
       if (old self).may_hold(station, number) { @may_hold(station, number) }
     }
   }
+
+  claim every station: Text {
+    @count_for(station) == (old self).count_for(station) + Int(station == reading.station)
+  }
+
+  claim @id == old @id and @size == old @size
 
   number = reading.sequence
   empty = Holding { lowest: number, highest: number, count: 0 }
@@ -89,6 +106,24 @@ pub data Catalog { span: Span, open: List<Segment> = [], sealed: List<Segment> =
 pub spec data OnDisk { segments: SpecMap<SegmentId, List<Reading>> }
 
 pub spec fn OnDisk.of(self, id: SegmentId) -> [Reading] { @segments.get(id) else [] }
+
+pub spec fn OnDisk.has(self, reading: Reading) -> Bool {
+  any id: SegmentId { @of(id).has(reading) }
+}
+
+pub spec fn OnDisk.has_identity(self, identity: Identity) -> Bool {
+  any id: SegmentId {
+    any held in @of(id) { held.identity() == identity }
+  }
+}
+
+// True if the catalog lists every segment that has readings, and describes each one truly.
+pub spec fn Catalog.describes(self, disk: OnDisk) -> Bool {
+  (every segment in @open + @sealed { segment.describes(disk.of(segment.id)) })
+    and every id: SegmentId {
+      disk.of(id).is_empty() or any segment in @open + @sealed { segment.id == id }
+    }
+}
 
 // True if each of the readings belongs to the segment's span, and to a station that it lists.
 pub spec fn Segment.covers(self, span: Span, readings: [Reading]) -> Bool {

@@ -1,4 +1,6 @@
 // Works out what a batch's new readings add to which files. It uses no ports.
+part proofs/filing
+
 import time { Timestamp }
 import ./catalog { Catalog, Segment, span_start }
 import ./frames { Draft }
@@ -27,9 +29,26 @@ fn Addition.new(catalog: Catalog, start: Timestamp, take readings: List<Reading>
   claim result.readings == old readings and result.segment.id.start == start
   claim result.continues(catalog)
 
+  // If the catalog's entry was true of the file, the new entry is true of the longer file.
+  claim every held: List<Reading> {
+    if catalog.destination(start).describes(held) { result.segment.describes(held + old readings) }
+  }
+
   var segment = catalog.destination(start)
   draft = segment_file.extend(edit segment, :open, readings)
   Addition { segment, readings, draft }
+}
+
+// True if no identity is in two additions, or twice in one.
+pub spec fn have_no_repeats(additions: [Addition]) -> Bool {
+  (every addition in additions { addition.readings.all_distinct(next => next.identity()) })
+    and every j in 0..additions.size {
+      every i in 0..j {
+        every a in additions[i].readings {
+          every b in additions[j].readings { a.identity() != b.identity() }
+        }
+      }
+    }
 }
 
 // Returns an addition for each span that has any of the readings.
@@ -48,6 +67,24 @@ pub fn plan(catalog: Catalog, readings: [Reading]) -> List<Addition> {
   }
 
   claim every addition in result { addition.continues(catalog) }
+
+  // So no reading is left out, made up or doubled.
+  claim every next in readings {
+    any addition in result { addition.readings.has(next) }
+  }
+
+  claim every addition in result {
+    every next in addition.readings { readings.has(next) }
+  }
+
+  claim if readings.all_distinct(next => next.identity()) { have_no_repeats(result) } by {
+    prove every addition in result { addition.readings.all_distinct(next => next.identity()) } by {
+      filter_has_no_repeats(
+        readings,
+        next => span_start(catalog.span, next.time) == addition.segment.id.start,
+      )
+    }
+  }
 
   var additions = List<Addition>()
   for start, group in readings.group_by(next => span_start(catalog.span, next.time)) {

@@ -1,6 +1,8 @@
 // Tells new readings from resends. It goes by each reading's exact identity, and never by a
 // station's highest number, so a number that fills a gap is new.
-import ./catalog { Holding, Segment, SegmentId }
+part proofs/ledger
+
+import ./catalog { Holding, OnDisk, Segment, SegmentId }
 import ./reading { Contents, Identity, Reading }
 
 // A conflict holds what's stored under that identity, which stays as it is.
@@ -15,16 +17,69 @@ pub type Ledger {
   // says it has, there's no need to read the segment.
   counts: Map<(SegmentId, Text), Size> = Map(),
 
+  pub readonly counted: ProofOnly<List<Filed>> = proof_only([]),
+
   capacity: Size,
   size_before_batch: Size = 0,
 }
+  // The counts are of known readings, and none is counted twice.
+  claim every segment: SegmentId {
+    every station: Text {
+      (@counts.get((segment, station)) else 0)
+        == @counted.count(filed => filed.is_among(segment, station))
+    }
+  }
+  claim every filed in @counted {
+    @known.get(filed.reading.identity()) == filed.reading.contents()
+  }
+  claim @counted.all_distinct(filed => filed.reading.identity())
 
-pub fn Ledger.new(capacity: Size = 1_000_000) -> Ledger { Ledger { capacity } }
+// A reading, and the segment that has it.
+pub data Filed { segment: SegmentId, reading: Reading }
+
+spec fn Filed.is_among(self, segment: SegmentId, station: Str) -> Bool {
+  @segment == segment and @reading.station == station
+}
+
+pub spec fn Ledger.knows(self, reading: Reading) -> Bool {
+  @known.get(reading.identity()) == reading.contents()
+}
+
+pub spec fn Ledger.has_counted(self, identity: Identity) -> Bool {
+  any filed in @counted { filed.reading.identity() == identity }
+}
+
+// True between batches, when every known reading has a segment.
+pub spec fn Ledger.is_settled(self) -> Bool {
+  every identity: Identity {
+    if @known.has(identity) { @has_counted(identity) }
+  }
+}
+
+pub spec fn Ledger.extends(self, earlier: Ledger) -> Bool {
+  every identity: Identity {
+    if earlier.known.has(identity) { @known.get(identity) == earlier.known.get(identity) }
+  }
+}
+
+// True if each counted reading really is in its segment.
+pub spec fn Ledger.agrees_with(self, disk: OnDisk) -> Bool {
+  every filed in @counted { disk.of(filed.segment).has(filed.reading) }
+}
+
+pub fn Ledger.new(capacity: Size = 1_000_000) -> Ledger {
+  claim result.known.is_empty() and result.counted.is_empty()
+
+  Ledger { capacity }
+}
 
 // Forgets everything once there's more than the capacity, so that a load can run for months. The
 // capacity grows to twice what any batch has needed, or a shuffled backlog would have the same
 // segments read again for every batch.
 pub fn Ledger.end_batch(edit self) {
+  claim (identical(@known, old @known) and @counted == old @counted)
+    or (@known.is_empty() and @counted.is_empty())
+
   @capacity = max(@capacity, 2 * (@known.size - @size_before_batch))
   if @known.size > @capacity { self = Ledger(@capacity) }
   @size_before_batch = @known.size
@@ -91,6 +146,14 @@ pub fn Ledger.judge(edit self, batch: [Reading]) -> Judgment {
     }
   }
 
+  // It comes to know the fresh readings and no others, and counts none until they're stored.
+  claim @counted == old @counted and every reading in result.fresh { @knows(reading) }
+  claim every identity: Identity {
+    if @known.has(identity) {
+      (old @known).has(identity) or any reading in result.fresh { reading.identity() == identity }
+    }
+  }
+
   // The first version stands.
   claim every identity, contents in old @known { @known.get(identity) == contents }
 
@@ -134,7 +197,7 @@ pub fn Ledger.judge(edit self, batch: [Reading]) -> Judgment {
 pub type Wanted { numbers: Map<Text, List<u64>> }
   claim every _, list in @numbers { list.is_sorted() }
 
-spec fn Wanted.has(self, station: Str, number: u64) -> Bool {
+pub spec fn Wanted.has(self, station: Str, number: u64) -> Bool {
   @numbers.get(station) is some(list) and list.has(number)
 }
 
@@ -172,6 +235,21 @@ pub fn Ledger.stations_to_recall(self, segment: Segment, wanted: Wanted) -> Set<
     }
   }
 
+  // And then it knows every one of them.
+  claim every disk: OnDisk {
+    if @agrees_with(disk) and segment.describes(disk.of(segment.id)) {
+      every held in disk.of(segment.id) {
+        if wanted.has(held.station, held.sequence) { result.has(held.station) or @knows(held) }
+      }
+    }
+  } by {
+    prove every held in disk.of(segment.id) {
+      if @counts.get((segment.id, held.station)) == segment.count_for(held.station) { @knows(held) }
+    } by {
+      full_count_knows_all(self, disk, segment.id, held)
+    }
+  }
+
   var stations = Set<Text>()
   for station, numbers in wanted.numbers {
     invariant every done, list in wanted.numbers {
@@ -193,10 +271,40 @@ pub fn Ledger.stations_to_recall(self, segment: Segment, wanted: Wanted) -> Set<
 
 // Learns of a reading that was read from a segment.
 pub fn Ledger.recall(edit self, segment: SegmentId, reading: Reading) {
-  if @known.put(reading.identity(), reading.contents()) is none { @count(segment, reading) }
+  claim if (old @known).has(reading.identity()) {
+    identical(@known, old @known) and @counted == old @counted
+  } else {
+    @knows(reading) and @counted == old @counted + [Filed { segment, reading }]
+  }
+
+  claim every other: Identity {
+    other == reading.identity() or @known.get(other) == (old @known).get(other)
+  }
+
+  known_before = @known.size
+  _ = @known.get_or_insert(reading.identity(), reading.contents())
+  if @known.size > known_before { @count(segment, reading) }
 }
 
-// Notes which segment has a known reading.
-pub fn Ledger.count(edit self, segment: SegmentId, reading: Reading) {
+// Notes which segment has these known readings.
+pub fn Ledger.count_all(edit self, segment: SegmentId, readings: [Reading]) {
+  proved require readings.all_distinct(next => next.identity())
+  proved require every next in readings { @knows(next) and not @has_counted(next.identity()) }
+  claim @counted == old @counted + readings.map(reading => Filed { segment, reading })
+  claim identical(@known, old @known)
+
+  for done, next in readings {
+    invariant @counted == old @counted + readings[..done].map(reading => Filed { segment, reading })
+    invariant identical(@known, old @known)
+
+    @count(segment, next)
+  }
+}
+
+fn Ledger.count(edit self, segment: SegmentId, reading: Reading) {
+  proved require @knows(reading) and not @has_counted(reading.identity())
+  claim @counted == old @counted + [Filed { segment, reading }] and identical(@known, old @known)
+
   @counts.get_or_insert((segment, reading.station), 0) += 1
+  @counted = proof_only(@counted + [Filed { segment, reading }])
 }

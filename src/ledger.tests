@@ -37,6 +37,16 @@ test "a segment is recalled only for numbers in its range, and again only if it 
   expect ledger.stations_to_recall(segment, inside).keys() == ["KIL"]
 }
 
+test "recalling an identity again neither replaces nor counts it" {
+  first = reading("KIL,1")
+  var segment = Segment { id: SegmentId { start: first.time, number: 0 } }, ledger = Ledger()
+  for each_one in [first, reading("KIL,2")] { segment.record(each_one) }
+  ledger.recall(segment.id, first)
+  ledger.recall(segment.id, reading("KIL,1", value: 2))
+  expect ledger.judge([first]).verdicts == [:duplicate]
+  expect ledger.stations_to_recall(segment, Wanted([reading("KIL,2")])).keys() == ["KIL"]
+}
+
 test "a ledger forgets past its capacity, but has room for twice the largest batch" {
   var ledger = Ledger(capacity: 3), sizes = List<Int>(), next = 0
   for count in [1, 1, 1, 1, 5, 5, 1] {

@@ -53,6 +53,7 @@ pub fn Store.seal(edit self, cutoff: Timestamp) -> Sealed {
 
 // Takes steps 2 and 3 for each open file that has a sealed copy.
 fn Store.finish_seals(edit self) {
+  claim identical(@ledger, old @ledger)
   claim before Store.commit_seals(_, copies) {
     every sealed in copies { is_copy_checked(sealed.id) }
   }

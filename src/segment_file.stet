@@ -5,7 +5,7 @@ part proofs/segment_file
 import bytes { Bytes }
 import io
 import time { Timestamp }
-import ./catalog { Segment, SegmentId }
+import ./catalog { OnDisk, Segment, SegmentId }
 import ./frames { Damaged, Draft }
 import ./reading { Reading }
 
@@ -103,6 +103,11 @@ pub fn extend(edit segment: Segment, state: State, readings: [Reading]) -> Draft
   claim result.name == state.file_name(segment.id) and segment.id == old segment.id
   claim result.start == old segment.size and segment.size == result.start + result.bytes.size
 
+  // The catalog's entry stays true of the file.
+  claim every held: List<Reading> {
+    if (old segment).describes(held) { segment.describes(held + readings) }
+  }
+
   var draft = Draft(state.file_name(segment.id), segment.size)
   spec var blocks: List<StoredBlock> = []
   for chunk in readings.chunks(block_readings) {
@@ -113,7 +118,14 @@ pub fn extend(edit segment: Segment, state: State, readings: [Reading]) -> Draft
     spec blocks += [stored]
   }
 
-  for reading in readings { segment.record(reading) }
+  for done, reading in readings {
+    invariant every held: List<Reading> {
+      if (old segment).describes(held) { segment.describes(held + readings[..done]) }
+    }
+
+    segment.record(reading)
+  }
+
   segment.size = draft.end()
   draft
 }
@@ -175,8 +187,11 @@ pub fn Source.open(folder: io.Folder, state: State, segment: Segment) -> Source 
   Source { segment, state, reader }
 }
 
+pub fn Source.is_done(self) -> Bool { @reader.is_done() }
+
 // Returns those of the next block's readings that match.
-fn Source.read_block(edit self, query: Query) -> List<Reading> {
+pub fn Source.read_block(edit self, query: Query = Query {}) -> List<Reading> {
+  claim @segment.id == old @segment.id
   claim @reader.file.name == old @reader.file.name and @reader.end == old @reader.end
   claim every contents: List<u8> {
     every stored: StoredBlock {
@@ -257,24 +272,24 @@ pub fn Source.select(take self, query: Query) -> List<Reading> {
   found
 }
 
-// Visits all the segment's readings, and holds only a block of them at a time.
-pub fn Source.scan<E>(take self, visit: fn(Reading) fails E) {
-  while not @reader.is_done() {
-    for reading in @read_block(Query {}) { visit(reading) }
+// True if no block that was read had a reading that its segment doesn't have.
+pub spec fn blocks_agree_with(disk: OnDisk) -> Bool {
+  every Source.read_block(source, _) returned readings {
+    every next in readings { disk.of(source.segment.id).has(next) }
   }
 }
 
 // Visits all the readings, and then fails unless they're the ones that the catalog describes.
 pub fn Source.check<E>(take self, visit: fn(Reading) fails E) {
-  expected = copy @segment.stations
-  damage = mismatch(@state, @segment.id)
   var found = Segment { id: @segment.id }
-  @scan(reading => {
-    found.record(reading)
-    visit(reading)
-  })
+  while not @is_done() {
+    for reading in @read_block() {
+      found.record(reading)
+      visit(reading)
+    }
+  }
 
-  if found.stations != expected { fail damage }
+  if found.stations != @segment.stations { fail mismatch(@state, @segment.id) }
 }
 
 pub fn mismatch(state: State, id: SegmentId) -> Damaged {

@@ -3,18 +3,18 @@
 // The head says which files there are, and how many bytes of each count. A change first syncs its
 // bytes beyond those sizes, and is committed by replacing the head. So whatever a crash leaves half
 // written is outside the store, and there's no log to replay.
-part sealing
+part judging, sealing
 
 import bytes { Bytes }
 import io
 import time { Timestamp }
-import ./catalog { Catalog, Segment, SegmentId, Span }
+import ./catalog { Catalog, OnDisk, Segment, SegmentId, Span }
 import ./filing { Addition }
 import ./frames { Damaged, Draft }
 import ./inspector { Inspector }
-import ./ledger { Ledger, Verdict, Wanted }
-import ./reading { Reading }
-import ./segment_file { Query, Source, State }
+import ./ledger { Judgment, Ledger, Verdict, Wanted }
+import ./reading { Identity, Reading }
+import ./segment_file { Query, Source, State, blocks_agree_with }
 
 const head_name = "head"
 const seals_name = "seals"
@@ -30,6 +30,7 @@ pub type Store {
   ledger: Ledger,
   inspector: Inspector,
 }
+  claim @ledger.is_settled()
 
 pub type Unusable = no_store | other_span(Span)
 
@@ -100,7 +101,7 @@ pub fn Store.add(edit self, batch: [Reading]) -> List<Verdict> {
 
   // The verdicts are this batch's, and its fresh readings have been committed.
   claim if succeeds {
-    any Ledger.judge(_, judged) returned judgment {
+    any Store.judge(_, _, judged) returned judgment {
       judged == batch
         and judgment.verdicts == result
         and any filing.plan(_, planned) returned additions {
@@ -110,22 +111,43 @@ pub fn Store.add(edit self, batch: [Reading]) -> List<Verdict> {
     }
   }
 
+  // It's judged under the lock, against what's committed by then.
+  claim before Store.refresh(_) { io.Folder.lock returned _ }
+  claim before Store.judge(_, _, _) { Store.refresh returned _ }
+
+  // The ledger that the next batch gets knows only readings that were read or committed.
+  claim every disk: OnDisk {
+    if (old @ledger).agrees_with(disk) and blocks_agree_with(disk) and commits_agree_with(disk) {
+      @ledger.agrees_with(disk)
+    }
+  }
+
   _lock = @folder.lock()
   @recover()
 
   // The ledger is put back only after the commit, so it never knows a reading that wasn't stored.
   var ledger = replace(edit @ledger, Ledger())
-  @recall(edit ledger, Wanted(batch))
-  judgment = ledger.judge(batch)
+  judgment = @judge(edit ledger, batch)
   additions = filing.plan(@catalog, judgment.fresh)
   @commit(additions)
-  for addition in additions {
-    for reading in addition.readings { ledger.count(addition.segment.id, reading) }
+  count_additions(edit ledger, additions)
+  prove every next in judgment.fresh {
+    any addition in additions { addition.readings.has(next) }
   }
 
+  prove every next in judgment.fresh { ledger.has_counted(next.identity()) }
+  prove ledger.is_settled()
   ledger.end_batch()
   @ledger = ledger
   judgment.verdicts
+}
+
+spec fn commits_agree_with(disk: OnDisk) -> Bool {
+  every Store.commit(_, additions) returned _ {
+    every addition in additions {
+      every next in addition.readings { disk.of(addition.segment.id).has(next) }
+    }
+  }
 }
 
 // Appends each addition to its file, and then saves a head that lists them all.
@@ -167,24 +189,16 @@ fn Store.commit(edit self, additions: [Addition]) {
 
 // Every change starts with this, once it has the lock.
 fn Store.recover(edit self) {
+  claim identical(@ledger, old @ledger)
+  claim if succeeds {
+    io.Folder.sync returned _ and Store.refresh returned _ and append never failed
+  }
+
   // A writer that was killed may have replaced the head and not synced its name. A power cut could
   // then take back a reading that this run acknowledges as a duplicate.
   @folder.sync()
   @refresh()
   @finish_seals()
-}
-
-// Has the ledger learn of every stored reading that the batch may be resending.
-fn Store.recall(self, edit ledger: Ledger, wanted: Wanted) {
-  for state in State.all {
-    for segment in @segments(state) {
-      stations = ledger.stations_to_recall(segment, wanted)
-      if stations.is_empty() { continue }
-      Source.open(@folder, state, segment).scan(reading => {
-        if stations.has(reading.station) { ledger.recall(segment.id, reading) }
-      })
-    }
-  }
 }
 
 // Fails if a query of the span that begins at `start` would meet damage.
@@ -195,13 +209,6 @@ fn Store.check_span(edit self, start: Timestamp) {
 
   for segment in @catalog.sealed {
     if segment.id.start == start { @inspector.check(@folder, :sealed, segment) }
-  }
-}
-
-fn Store.segments(self, state: State) -> [Segment] {
-  match state {
-    :open => @catalog.open
-    :sealed => @catalog.sealed
   }
 }
 

@@ -149,6 +149,19 @@ test "a file with right checksums and other readings than the catalog's isn't se
   expect verify.verify(store).problems == ["{damage}"]
 }
 
+test "a resend isn't taken for a new reading when its file has fewer than the catalog lists" {
+  var store = open_store()
+  _ = store.add([reading("KIL,1"), reading("KIL,2")])
+  damage = store.swap_open_file([reading("KIL,1"), reading(each("MLO,2", "KIL,1"))])
+  var next = open_store()
+  expect next.add([reading("KIL,2")]) fails Damaged {
+    file: "open/2027-01-06T060000Z.partition",
+    ..,
+  }
+
+  expect verify.verify(store).problems.has("{damage}")
+}
+
 // Puts another store's file of the same name in place of the first open one.
 fn Store.swap_open_file(self, readings: [Reading]) -> Damaged {
   var other = Segment { id: @catalog.open[0].id }

@@ -1,0 +1,206 @@
+// Judges a batch against everything that's stored, while reading as few files as it can.
+//
+// The claims are about any `disk` that the catalog describes and that reads agree with. So they
+// hold of the real one, unless a file has been forged with right checksums.
+part of store
+
+fn Store.judge(self, edit ledger: Ledger, batch: [Reading]) -> Judgment {
+  proved require ledger.is_settled()
+  claim never uses files except [files.read]
+
+  claim every disk: OnDisk {
+    if succeeds
+        and (old ledger).agrees_with(disk)
+        and blocks_agree_with(disk)
+        and @catalog.describes(disk) {
+      is_right(result, batch, disk)
+    }
+  }
+
+  // What counting the fresh readings relies on.
+  claim if succeeds {
+    result.verdicts.size == batch.size
+      and result.fresh.all_distinct(next => next.identity())
+      and (every next in result.fresh {
+        ledger.knows(next) and not ledger.has_counted(next.identity())
+      })
+      and every identity: Identity {
+        if ledger.known.has(identity) {
+          ledger.has_counted(identity) or any next in result.fresh { next.identity() == identity }
+        }
+      }
+  }
+
+  claim every disk: OnDisk {
+    if succeeds and (old ledger).agrees_with(disk) and blocks_agree_with(disk) {
+      ledger.agrees_with(disk)
+    }
+  }
+
+  wanted = Wanted(batch)
+  @recall(edit ledger, wanted)
+  prove every disk: OnDisk {
+    if (old ledger).agrees_with(disk) and blocks_agree_with(disk) and @catalog.describes(disk) {
+      every next in batch {
+        ledger.known.has(next.identity()) == disk.has_identity(next.identity())
+          and (not ledger.knows(next) or disk.has(next))
+      }
+    }
+  }
+
+  ledger.judge(batch)
+}
+
+spec fn is_right(judgment: Judgment, batch: [Reading], disk: OnDisk) -> Bool {
+  judgment.verdicts.size == batch.size
+    // No reading is stored twice.
+    and (every next in judgment.fresh { not disk.has_identity(next.identity()) })
+    // One is stored if its identity is new, however low its number.
+    and (every j in 0..batch.size {
+      (judgment.verdicts[j] is :stored)
+        == (not disk.has_identity(batch[j].identity())
+          and every i in 0..j { batch[i].identity() != batch[j].identity() })
+    })
+    // One is acknowledged only if those very contents are stored, or are about to be.
+    and every j in 0..batch.size {
+      judgment.verdicts[j] is :conflict(_) or disk.has(batch[j]) or judgment.fresh.has(batch[j])
+    }
+}
+
+spec fn knows_wanted(ledger: Ledger, wanted: Wanted, held: [Reading]) -> Bool {
+  every next in held {
+    if wanted.has(next.station, next.sequence) { ledger.knows(next) }
+  }
+}
+
+// Has the ledger learn of every stored reading that the batch may be resending.
+fn Store.recall(self, edit ledger: Ledger, wanted: Wanted) {
+  proved require ledger.is_settled()
+  claim ledger.is_settled()
+  claim every disk: OnDisk {
+    if succeeds and (old ledger).agrees_with(disk) and blocks_agree_with(disk) {
+      ledger.agrees_with(disk)
+    }
+  }
+
+  claim every disk: OnDisk {
+    if succeeds
+        and (old ledger).agrees_with(disk)
+        and blocks_agree_with(disk)
+        and @catalog.describes(disk) {
+      every id: SegmentId { knows_wanted(ledger, wanted, disk.of(id)) }
+    }
+  }
+
+  recall_segments(@folder, :open, @catalog.open, edit ledger, wanted)
+  recall_segments(@folder, :sealed, @catalog.sealed, edit ledger, wanted)
+}
+
+fn recall_segments(
+  folder: io.Folder,
+  state: State,
+  segments: [Segment],
+  edit ledger: Ledger,
+  wanted: Wanted,
+) {
+  proved require ledger.is_settled()
+  claim ledger.is_settled() and ledger.extends(old ledger)
+  claim every disk: OnDisk {
+    if (old ledger).agrees_with(disk) and blocks_agree_with(disk) { ledger.agrees_with(disk) }
+  }
+
+  claim every disk: OnDisk {
+    if succeeds and (old ledger).agrees_with(disk) and blocks_agree_with(disk) {
+      every segment in segments {
+        if segment.describes(disk.of(segment.id)) {
+          knows_wanted(ledger, wanted, disk.of(segment.id))
+        }
+      }
+    }
+  }
+
+  for done, segment in segments {
+    invariant ledger.is_settled() and ledger.extends(old ledger)
+    invariant every disk: OnDisk {
+      if (old ledger).agrees_with(disk) and blocks_agree_with(disk) {
+        ledger.agrees_with(disk) and every earlier in segments[..done] {
+          if earlier.describes(disk.of(earlier.id)) {
+            knows_wanted(ledger, wanted, disk.of(earlier.id))
+          }
+        }
+      }
+    }
+
+    stations = ledger.stations_to_recall(segment, wanted)
+    if stations.is_empty() { continue }
+    recall_stations(Source.open(folder, state, segment), stations, edit ledger)
+
+    // With fewer readings than the catalog lists, a resend could pass for a new reading.
+    if not ledger.stations_to_recall(segment, wanted).is_empty() {
+      fail segment_file.mismatch(state, segment.id)
+    }
+  }
+}
+
+fn recall_stations(take source: Source, stations: Set<Text>, edit ledger: Ledger) {
+  proved require ledger.is_settled()
+  claim ledger.is_settled() and ledger.extends(old ledger)
+  claim every disk: OnDisk {
+    if (old ledger).agrees_with(disk) and blocks_agree_with(disk) { ledger.agrees_with(disk) }
+  }
+
+  while not source.is_done() {
+    invariant source.segment.id == old source.segment.id
+    invariant ledger.is_settled() and ledger.extends(old ledger)
+    invariant every disk: OnDisk {
+      if (old ledger).agrees_with(disk) and blocks_agree_with(disk) { ledger.agrees_with(disk) }
+    }
+
+    for next in source.read_block() {
+      invariant ledger.is_settled() and ledger.extends(old ledger)
+      invariant every disk: OnDisk {
+        if (old ledger).agrees_with(disk) and blocks_agree_with(disk) { ledger.agrees_with(disk) }
+      }
+
+      if stations.has(next.station) { ledger.recall(source.segment.id, next) }
+    }
+  }
+}
+
+// Tells the ledger which segments a batch's fresh readings went to.
+fn count_additions(edit ledger: Ledger, additions: [Addition]) {
+  proved require filing.have_no_repeats(additions)
+  proved require every addition in additions {
+    every next in addition.readings {
+      ledger.knows(next) and not ledger.has_counted(next.identity())
+    }
+  }
+
+  claim identical(ledger.known, old ledger.known)
+  claim every filed in old ledger.counted { ledger.counted.has(filed) }
+  claim every addition in additions {
+    every next in addition.readings { ledger.has_counted(next.identity()) }
+  }
+
+  claim every filed in ledger.counted {
+    (old ledger.counted).has(filed) or any addition in additions {
+      addition.segment.id == filed.segment and addition.readings.has(filed.reading)
+    }
+  }
+
+  for done, addition in additions {
+    invariant identical(ledger.known, old ledger.known)
+    invariant every filed in old ledger.counted { ledger.counted.has(filed) }
+    invariant every i in 0..done {
+      every next in additions[i].readings { ledger.has_counted(next.identity()) }
+    }
+
+    invariant every filed in ledger.counted {
+      (old ledger.counted).has(filed) or any i in 0..done {
+        additions[i].segment.id == filed.segment and additions[i].readings.has(filed.reading)
+      }
+    }
+
+    ledger.count_all(addition.segment.id, addition.readings)
+  }
+}
