@@ -3,6 +3,8 @@ import server/scenarios {
   CommandResult, becomes_true, check_all_or_nothing, check_concurrent, run_command, start_command,
 }
 
+import system { FakeDisk }
+
 fn on_machine(scene: fn()) { scenarios.run(main, autostart: false, scene) }
 
 // Runs a command that has to succeed, and returns what it prints.
@@ -211,10 +213,24 @@ fn with_busy_store(scene: fn()) {
   })
 }
 
+fn all_files() -> Map<Text, List<u8>> { scenarios.main_host().edit_disk(disk => copy disk.files) }
+
 fn sealed_files() -> Map<Text, List<u8>> {
-  var files = scenarios.main_host().edit_disk(disk => copy disk.files)
+  var files = all_files()
   files.retain((name, _) => name.contains("db/sealed/2027"))
   files
+}
+
+// Returns the sealed files that the head among these files lists. Until then a file in sealed/ is
+// only a copy, which a power cut may take back.
+fn listed_as_sealed(files: Map<Text, List<u8>>) -> List<Text> {
+  var disk = FakeDisk.new()
+  disk.files = files
+  with Fs, Disk, FileInfo, FileControl = edit disk {
+    store = Store.open_to_read("db")
+    listed = store.catalog.sealed
+    listed.map(segment => "db/sealed/{segment.id}")
+  }
 }
 
 test "whatever fails, a batch is stored whole or not at all" with scenarios {
@@ -231,14 +247,13 @@ test "whatever fails, sealing two segments changes no query's answer" with scena
   with_busy_store(() => check_all_or_nothing(seal_all, reads: ["query db"]))
 }
 
-test "whatever fails, nothing acknowledged is lost or doubled, and no sealed file changes"
-    with scenarios {
+fn check_nothing_is_lost(with_faults: fn(fn())) {
   with_busy_store(() => {
-    var answers = "", sealed = List<Map<Text, List<u8>>>()
-    simulate(
+    var answers = "", snapshots = List<Map<Text, List<u8>>>()
+    with_faults(
       () => for command in [seal_all, "load db backlog", "load db backlog", seal_all] {
         answers.add(run_command(command).stdout)
-        sealed.push(sealed_files())
+        snapshots.push(all_files())
       }
     )
 
@@ -255,10 +270,23 @@ test "whatever fails, nothing acknowledged is lost or doubled, and no sealed fil
     _ = output_of(seal_all)
     expect output_of("query db") == all_lines
     now = sealed_files()
-    for earlier in sealed {
-      for name, contents in earlier { expect now.get(name) == contents }
+    for earlier in snapshots {
+      names = listed_as_sealed(earlier)
+      expect not names.is_empty()
+      for name in names { expect now.get(name) == earlier[name] }
     }
   })
+}
+
+test "whatever fails, nothing acknowledged is lost or doubled, and no sealed file changes"
+    with scenarios {
+  check_nothing_is_lost(commands => simulate(() => commands()))
+}
+
+// The first three commands fail at once, and the last fails as it syncs the name of a copy.
+test "a segment stays open if a power cut takes back its copy" with scenarios {
+  faults = [1, 2, 3, 8].map(call => "error(Disk.sync_yielding, {call}, failed(other))").join(", ")
+  check_nothing_is_lost(commands => simulate(replay: faults, () => commands()))
 }
 
 test "a load after a seal that failed at any point loses nothing" with scenarios {
@@ -272,6 +300,17 @@ test "a load after a seal that failed at any point loses nothing" with scenarios
     scenarios.power_loss()
     expect output_of("query db") == all_lines
     expect sealed_files() == sealed
+  })
+}
+
+// The second load may find bytes and names that the first wrote and never synced.
+test "a load after one that failed at any point survives a power cut" with scenarios {
+  with_busy_store(() => {
+    simulate(() => { _ = run_command("load db backlog") })
+    _ = output_of("load db backlog")
+    scenarios.power_loss()
+    expect output_of("query db") == all_lines
+    expect output_of("verify db") == "ok: 6 readings\n"
   })
 }
 

@@ -162,6 +162,13 @@ fn Store.commit(edit self, additions: [Addition]) {
     }
   }
 
+  // No reading goes to a span whose files haven't been checked.
+  claim before append(_, _) {
+    every addition in additions {
+      Store.check_span(start: addition.segment.id.start) returned _
+    }
+  }
+
   // Nothing else is written, and nothing that was committed is dropped.
   claim before append(_, draft) { additions.any(addition => addition.draft == draft) }
   claim before save_head(_, head) {
@@ -217,7 +224,17 @@ pub data SegmentFile { state: State, segment: read Segment }
 
 // Returns all the segments by time, with each partition before its corrections.
 pub fn Store.files(self) -> List<SegmentFile> {
-  claim is_permutation(result.map(file => file.segment), @catalog.open + @catalog.sealed)
+  claim is_permutation(
+    result.map(file => file.segment.id),
+    (@catalog.open + @catalog.sealed).map(segment => segment.id),
+  )
+  claim every file in result {
+    match file.state {
+      :open => @catalog.open.has(file.segment)
+      :sealed => @catalog.sealed.has(file.segment)
+    }
+  }
+
   claim every j in 0..result.size {
     every i in 0..j { result[i].segment.id.start <= result[j].segment.id.start }
   }
