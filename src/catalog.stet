@@ -161,3 +161,12 @@ pub fn Catalog.put_open(edit self, take segment: Segment) {
   @open.retain(other => other.id != segment.id)
   @open.push(segment)
 }
+
+// Returns true if each segment that was open has been sealed since, or is open and no shorter.
+pub fn has_only_grown(was_open: [Segment], open: [Segment], sealed_since: [Segment]) -> Bool {
+  sizes = Map.of(open, segment => (segment.id, segment.size))
+  sealed = Set.of(sealed_since.map(segment => segment.id))
+  was_open.all(earlier => {
+    sealed.has(earlier.id) or (sizes.get(earlier.id) is some(size) and size >= earlier.size)
+  })
+}

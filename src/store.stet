@@ -74,20 +74,19 @@ fn Store.of(take folder: io.Folder) -> Store {
   Store { folder, catalog, seals_size: head.seals_size, ledger: Ledger(), inspector: Inspector() }
 }
 
-// Catches up with what has been committed.
+// Catches up with what has been committed. The ledger relies on a store that only grows, so this
+// fails if the head has gone back, as when a copy is restored under a load that's running.
 fn Store.refresh(edit self) {
   head = read_head(@folder)
-  if head.seals_size < @seals_size {
+  sealed_since = read_seals(@folder, @seals_size, head.seals_size)
+  if head.seals_size < @seals_size
+      or not catalog.has_only_grown(@catalog.open, head.open, sealed_since) {
     fail Damaged { file: head_name, problem: "an older one has replaced it" }
   }
 
-  @catalog.sealed.append(read_seals(@folder, @seals_size, head.seals_size))
+  @catalog.sealed.append(sealed_since)
   @catalog.open = head.open
   @seals_size = head.seals_size
-}
-
-fn Store.head(self) -> Head {
-  Head { span: @catalog.span, open: @catalog.open, seals_size: @seals_size }
 }
 
 // Stores the batch's new readings, all or none. When it returns, every verdict is durable.
@@ -181,17 +180,21 @@ fn Store.commit(edit self, additions: [Addition]) {
 
   if additions.is_empty() { return }
   for addition in additions { @check_span(addition.segment.id.start) }
+
+  // The catalog changes only after the commit, so it never lists what a failed batch wrote.
+  var next = Catalog { span: @catalog.span, open: @catalog.open }
   for done, addition in additions {
-    invariant every i in 0..done { @catalog.open.has(additions[i].segment) }
+    invariant every i in 0..done { next.open.has(additions[i].segment) }
     invariant every i in 0..done {
       any append(_, draft) returned _ { draft == additions[i].draft }
     }
 
     append(@folder, addition.draft)
-    @catalog.put_open(addition.segment)
+    next.put_open(addition.segment)
   }
 
-  save_head(@folder, @head())
+  save_head(@folder, Head { span: @catalog.span, open: next.open, seals_size: @seals_size })
+  @catalog.open = next.open
 }
 
 // Every change starts with this, once it has the lock.

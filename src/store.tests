@@ -51,7 +51,7 @@ fn Store.plant(edit self, planted: Reading, hour: Int) {
   var segment = @catalog.destination(catalog.span_start(3600, reading("KIL,0", hour).time))
   append(@folder, segment_file.extend(edit segment, :open, [planted]))
   @catalog.put_open(segment)
-  save_head(@folder, @head())
+  save_head(@folder, Head { span: 3600, open: @catalog.open })
 }
 
 test "verify finds a doubled or misfiled reading, though every checksum is right" {
@@ -169,4 +169,23 @@ fn Store.swap_open_file(self, readings: [Reading]) -> Damaged {
   expect other.size == @catalog.open[0].size
   @folder.save(draft.name, draft.bytes)
   Damaged { file: draft.name, problem: "it doesn't hold the readings that the catalog lists" }
+}
+
+test "a run that's given an older head doesn't take a lost reading for a duplicate" {
+  var store = open_store()
+  _ = store.add([reading("KIL,1")])
+  older = store.folder.read("head")
+  lost = reading("KIL,2", hour: each(6, 7))
+  _ = store.add([lost])
+  if each(false, true) { _ = store.seal(reading("KIL,0", 23).time) }
+
+  store.folder.save("head", older)
+  expect store.add([lost]) fails Damaged { file: "head", problem: "an older one has replaced it" }
+}
+
+test "a head with a right checksum that can't be decoded is damage" {
+  var draft = Draft("head")
+  draft.add("junk")
+  open_store().folder.save("head", draft.bytes)
+  expect Store.open_to_read("db") fails Damaged { file: "head", .. }
 }
