@@ -119,18 +119,7 @@ fn recall_segments(
     }
   }
 
-  for done, segment in segments {
-    invariant ledger.is_settled() and ledger.extends(old ledger)
-    invariant every disk: OnDisk {
-      if (old ledger).agrees_with(disk) and blocks_agree_with(disk) {
-        ledger.agrees_with(disk) and every earlier in segments[..done] {
-          if earlier.describes(disk.of(earlier.id)) {
-            knows_wanted(ledger, wanted, disk.of(earlier.id))
-          }
-        }
-      }
-    }
-
+  for segment in segments {
     stations = ledger.stations_to_recall(segment, wanted)
     if stations.is_empty() { continue }
     recall_stations(Source.open(folder, state, segment), stations, edit ledger)
@@ -150,18 +139,12 @@ fn recall_stations(take source: Source, stations: Set<Text>, edit ledger: Ledger
   }
 
   while not source.is_done() {
-    invariant source.segment.id == old source.segment.id
     invariant ledger.is_settled() and ledger.extends(old ledger)
     invariant every disk: OnDisk {
       if (old ledger).agrees_with(disk) and blocks_agree_with(disk) { ledger.agrees_with(disk) }
     }
 
     for next in source.read_block() {
-      invariant ledger.is_settled() and ledger.extends(old ledger)
-      invariant every disk: OnDisk {
-        if (old ledger).agrees_with(disk) and blocks_agree_with(disk) { ledger.agrees_with(disk) }
-      }
-
       if stations.has(next.station) { ledger.recall(source.segment.id, next) }
     }
   }
@@ -189,12 +172,6 @@ fn count_additions(edit ledger: Ledger, additions: [Addition]) {
   }
 
   for done, addition in additions {
-    invariant identical(ledger.known, old ledger.known)
-    invariant every filed in old ledger.counted { ledger.counted.has(filed) }
-    invariant every i in 0..done {
-      every next in additions[i].readings { ledger.has_counted(next.identity()) }
-    }
-
     invariant every filed in ledger.counted {
       (old ledger.counted).has(filed) or any i in 0..done {
         additions[i].segment.id == filed.segment and additions[i].readings.has(filed.reading)

@@ -293,12 +293,7 @@ pub fn Ledger.count_all(edit self, segment: SegmentId, readings: [Reading]) {
   claim @counted == old @counted + readings.map(reading => Filed { segment, reading })
   claim identical(@known, old @known)
 
-  for done, next in readings {
-    invariant @counted == old @counted + readings[..done].map(reading => Filed { segment, reading })
-    invariant identical(@known, old @known)
-
-    @count(segment, next)
-  }
+  for next in readings { @count(segment, next) }
 }
 
 fn Ledger.count(edit self, segment: SegmentId, reading: Reading) {

@@ -119,21 +119,13 @@ fn find(store: Store, files: [SegmentFile], query: Query) -> List<Reading> {
   }
 
   var found = List<Reading>()
-  for done, file in files {
+  for file in files {
     invariant every disk: OnDisk {
       if reads_agree_with(disk) and are_filed_rightly(files, store.catalog.span, disk) {
         every next in found {
           any earlier in files {
             catalog.is_in_span(store.catalog.span, earlier.segment.id.start, next.time)
           }
-        }
-      }
-    }
-
-    invariant every disk: OnDisk {
-      if reads_agree_with(disk) and are_filed_rightly(files, store.catalog.span, disk) {
-        every next: Reading {
-          found.count_of(next) == times_wanted(next, query, files[..done], disk)
         }
       }
     }

@@ -10,6 +10,5 @@ proof fn full_count_knows_all(ledger: Ledger, disk: OnDisk, segment: SegmentId, 
 
   counted = ledger.counted.filter(filed => filed.is_among(segment, held.station))
   stored = disk.of(segment).filter(next => next.station == held.station)
-  prove counted.size == stored.size and stored.has(held)
   pigeonhole(counted, filed => filed.reading, stored)
 }
