@@ -1,4 +1,6 @@
 // The query command: merges each span's partition with its correction segments.
+part proofs/query
+
 import io
 import ./catalog { OnDisk, Segment, Span }
 import ./reading { Reading }
@@ -68,25 +70,13 @@ pub fn print(store: Store, query: Query) -> ProofOnly<List<Reading>> {
 
     start = files[done].segment.id.start
     end = files.partition_point(file => file.segment.id.start <= start)
-    prove done < end <= files.size
-    prove every file in files[done..end] { file.segment.id.start == start }
     found = find(store, files[done..end], query)
     prove every disk: OnDisk {
       if reads_agree_with(disk) and are_filed_rightly(files, store.catalog.span, disk) {
-        every next in found {
-          start <= next.time and (end == files.size or next.time < files[end].segment.id.start)
-        }
+        lie_between(found, files, done, end)
       }
     } by {
-      prove are_filed_rightly(files[done..end], store.catalog.span, disk)
-      prove every next in found { catalog.is_in_span(store.catalog.span, start, next.time) }
-      if end < files.size {
-        later = files[end].segment.id.start
-        prove start < later and catalog.is_in_span(store.catalog.span, later, later)
-        prove every next in found { next.time < later } by {
-          catalog.spans_are_apart(store.catalog.span, start, next.time, later)
-        }
-      }
+      span_comes_next(found, files, done, end, store.catalog.span, disk)
     }
 
     print_lines(found)
@@ -110,11 +100,7 @@ fn find(store: Store, files: [SegmentFile], query: Query) -> List<Reading> {
 
   claim every disk: OnDisk {
     if succeeds and reads_agree_with(disk) and are_filed_rightly(files, store.catalog.span, disk) {
-      every next in result {
-        any file in files {
-          catalog.is_in_span(store.catalog.span, file.segment.id.start, next.time)
-        }
-      }
+      are_in_spans(result, files, store.catalog.span)
     }
   }
 
@@ -122,11 +108,7 @@ fn find(store: Store, files: [SegmentFile], query: Query) -> List<Reading> {
   for file in files {
     invariant every disk: OnDisk {
       if reads_agree_with(disk) and are_filed_rightly(files, store.catalog.span, disk) {
-        every next in found {
-          any earlier in files {
-            catalog.is_in_span(store.catalog.span, earlier.segment.id.start, next.time)
-          }
-        }
+        are_in_spans(found, files, store.catalog.span)
       }
     }
 
