@@ -1,7 +1,7 @@
 // Judges a batch against everything that's stored, while reading as few files as it can.
 //
-// The claims are about any `disk` that the catalog describes and that reads agree with. So they
-// hold of the real one, unless a file has been forged with right checksums.
+// The claims are about any `disk` that the catalog describes and that reads agree with. That the
+// real one is such a disk, through crashes and other runs' commits, is only tested.
 part of store
 
 fn Store.judge(self, edit ledger: Ledger, batch: [Reading]) -> Judgment {

@@ -151,7 +151,9 @@ spec fn commits_agree_with(disk: OnDisk) -> Bool {
 
 // Appends each addition to its file, and then saves a head that lists them all.
 fn Store.commit(edit self, additions: [Addition]) {
+  // No write can land on bytes that the catalog counts.
   proved require additions.all_distinct(addition => addition.segment.id.start)
+  proved require every addition in additions { addition.continues(@catalog) }
 
   claim if succeeds and not additions.is_empty() { save_head returned _ }
   claim before save_head(_, head) {
