@@ -61,6 +61,10 @@ spec fn is_right(judgment: Judgment, batch: [Reading], disk: OnDisk) -> Bool {
         == (not disk.has_identity(batch[j].identity())
           and every i in 0..j { batch[i].identity() != batch[j].identity() })
     })
+    // One is refused only for contents that differ.
+    and (every j in 0..batch.size {
+      if judgment.verdicts[j] is :conflict(kept) { kept != batch[j].contents() } else { true }
+    })
     // One is acknowledged only if those very contents are stored, or are about to be.
     and every j in 0..batch.size {
       judgment.verdicts[j] is :conflict(_) or disk.has(batch[j]) or judgment.fresh.has(batch[j])
