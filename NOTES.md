@@ -3,6 +3,7 @@
 ## Open questions
 - **Can a station's sequence numbers start again,** as after a reboot? The spec says that station and number identify a reading, so this assumes not. If one did, its new readings would be refused as conflicts, and it would need a new name.
 - **Should the other version of a conflicting resend be kept?** It's reported in full and not stored, so the first version stands. There's no way to amend a reading.
+- **Should a late reading be taken when its span's sealed partition is damaged?** Its correction segment would be sound, but no query could print it until the store is restored. So it's refused, and the station keeps it to resend.
 
 ## Rules that must always hold
 1. A reading that was acknowledged is never lost, whenever the process is killed or the power fails.
