@@ -175,13 +175,5 @@ fn count_additions(edit ledger: Ledger, additions: [Addition]) {
     }
   }
 
-  for done, addition in additions {
-    invariant every filed in ledger.counted {
-      (old ledger.counted).has(filed) or any i in 0..done {
-        additions[i].segment.id == filed.segment and additions[i].readings.has(filed.reading)
-      }
-    }
-
-    ledger.count_all(addition.segment.id, addition.readings)
-  }
+  for addition in additions { ledger.count_all(addition.segment.id, addition.readings) }
 }

@@ -30,6 +30,7 @@ proof fn span_comes_next(
   require are_in_spans(found, files[from..to], span)
   claim lie_between(found, files, from, to)
 
+  // Spans are aligned, so the next one starts after every time in this one.
   if to < files.size {
     later = files[to].segment.id.start
     prove every next in found { next.time < later } by {
