@@ -87,9 +87,7 @@ pub fn plan(catalog: Catalog, readings: [Reading]) -> List<Addition> {
   }
 
   var additions = List<Addition>()
-  for start, group in readings.group_by(next => span_start(catalog.span, next.time)) {
-    additions.push(Addition(catalog, start, group))
-  }
-
+  groups = readings.group_by(next => span_start(catalog.span, next.time))
+  for start, group in take groups { additions.push(Addition(catalog, start, group)) }
   additions
 }
