@@ -432,6 +432,22 @@ test "a load that keeps running finds damage to new bytes at once, and to old on
   })
 }
 
+test "a load that keeps running doesn't answer a resend whose file has gone" with scenarios {
+  with_store(() => {
+    live = start_command("load db")
+    live.type_text(line("KIL,1", "06:10"))
+    expect becomes_true(1s, () => live.stdout() == "KIL,1,stored\n")
+
+    name = "open/2027-01-06T060000Z.partition"
+    harm(name, :remove)
+    live.type_text(line("KIL,1", "06:10"))
+    live.close_input()
+    expect live.wait_for_exit(1s) == 3
+    expect live.stdout() == "KIL,1,stored\n"
+    expect live.stderr() == "tremor: {name} is damaged: it's missing\n"
+  })
+}
+
 test "an open file is kept if its sealed copy doesn't read back" with scenarios {
   with_busy_store(() => {
     name = "sealed/2027-01-06T070000Z.partition"
