@@ -448,6 +448,35 @@ test "a load that keeps running doesn't answer a resend whose file has gone" wit
   })
 }
 
+test "whatever is damaged, a load acknowledges just the readings that a query can print"
+    with scenarios {
+  name = each(store_files)
+  how = each(Harm.all)
+  sent = each(all_lines.lines())
+  is_running = each(false, true)
+  with_busy_store(() => {
+    if not is_running { harm(name, how) }
+    live = start_command("load db")
+    if is_running {
+      live.type_text(sealed_line + open_lines)
+      expect becomes_true(1s, () => live.stdout().lines().size == 3)
+      harm(name, how)
+      scenarios.wait(1m)
+    }
+
+    earlier = live.stdout().size
+    live.type_text("{sent}\n")
+    live.close_input()
+    exit_code = live.wait_for_exit(1s)
+    is_acknowledged = live.stdout().size > earlier
+
+    hour = sent.split(',').list()[2][..13]
+    found = run_command("query db --from {hour}:00:00Z --to {hour}:59:59Z")
+    expect is_acknowledged == found.stdout.lines().has(sent)
+    expect exit_code == found.exit_code
+  })
+}
+
 test "an open file is kept if its sealed copy doesn't read back" with scenarios {
   with_busy_store(() => {
     name = "sealed/2027-01-06T070000Z.partition"
