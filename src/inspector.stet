@@ -1,9 +1,7 @@
-// Checks a span's files before a load adds to it. A query stops at a span that has any damage, so a
-// reading that went there would be acknowledged and couldn't be read back.
+// Checks files before a load acknowledges readings. A query stops at any damage to its span, so a
+// reading there would be acknowledged and couldn't be read back.
 import io
-import ./catalog { Segment }
 import ./frames
-import ./segment_file { State }
 
 // Reading a whole span for every batch would be slow, so bytes that passed are trusted this long.
 const trust_for = 1m
@@ -13,12 +11,11 @@ pub type Inspector { passed: Map<Text, Size>, since: MonotonicTime }
 
 pub fn Inspector.new() -> Inspector { Inspector { passed: Map(), since: Clock.monotonic() } }
 
-// Fails if the segment's file is missing, is cut short or has a wrong checksum.
-pub fn Inspector.check(edit self, folder: io.Folder, state: State, segment: Segment) {
+// Fails if the file is missing, has fewer than `size` bytes or has a wrong checksum among them.
+pub fn Inspector.check(edit self, folder: io.Folder, name: Str, size: Size) {
   if Clock.monotonic() - @since >= trust_for { self = Inspector() }
 
-  name = state.file_name(segment.id)
-  var reader = frames.Reader.open(folder, name, start: @passed.get(name) else 0, end: segment.size)
+  var reader = frames.Reader.open(folder, name, start: @passed.get(name) else 0, end: size)
   while not reader.is_done() { _ = reader.read() }
-  @passed[name] = segment.size
+  @passed[name] = size
 }

@@ -114,6 +114,16 @@ pub fn Store.add(edit self, batch: [Reading]) -> List<Verdict> {
   claim before Store.refresh(_) { io.Folder.lock returned _ }
   claim before Store.judge(_, _, _) { Store.refresh returned _ }
 
+  // No reading is stored or called a duplicate until its span's files have been checked.
+  claim before Store.commit(_, _) { Store.check_spans returned _ }
+  claim if succeeds {
+    every Store.check_spans(_, starts) returned _ {
+      every at in 0..batch.size {
+        result[at] is :conflict(_) or starts.has(catalog.span_start(@catalog.span, batch[at].time))
+      }
+    }
+  }
+
   // The ledger that the next batch gets knows only readings that were read or committed.
   claim every disk: OnDisk {
     if (old @ledger).agrees_with(disk) and blocks_agree_with(disk) and commits_agree_with(disk) {
@@ -127,6 +137,7 @@ pub fn Store.add(edit self, batch: [Reading]) -> List<Verdict> {
   // The ledger is put back only after the commit, so it never knows a reading that wasn't stored.
   var ledger = replace(edit @ledger, Ledger())
   judgment = @judge(edit ledger, batch)
+  @check_spans(acknowledged_spans(@catalog.span, batch, judgment.verdicts))
   additions = filing.plan(@catalog, judgment.fresh)
   @commit(additions)
   count_additions(edit ledger, additions)
@@ -163,13 +174,6 @@ fn Store.commit(edit self, additions: [Addition]) {
     }
   }
 
-  // No reading goes to a span whose files haven't been checked.
-  claim before append(_, _) {
-    every addition in additions {
-      Store.check_span(start: addition.segment.id.start) returned _
-    }
-  }
-
   // Nothing else is written, and nothing that was committed is dropped.
   claim before append(_, draft) { additions.any(addition => addition.draft == draft) }
   claim before save_head(_, head) {
@@ -181,7 +185,6 @@ fn Store.commit(edit self, additions: [Addition]) {
   }
 
   if additions.is_empty() { return }
-  for addition in additions { @check_span(addition.segment.id.start) }
 
   // The catalog changes only after the commit, so it never lists what a failed batch wrote.
   var next = Catalog { span: @catalog.span, open: @catalog.open }
@@ -213,14 +216,47 @@ fn Store.recover(edit self) {
   @finish_seals()
 }
 
-// Fails if a query of the span that begins at `start` would meet damage.
-fn Store.check_span(edit self, start: Timestamp) {
+// Returns the start of each span that has a reading to be acknowledged.
+fn acknowledged_spans(span: Span, batch: [Reading], verdicts: [Verdict]) -> Set<Timestamp> {
+  require verdicts.size == batch.size
+  claim every at in 0..batch.size {
+    verdicts[at] is :conflict(_) or result.has(catalog.span_start(span, batch[at].time))
+  }
+
+  var starts = Set<Timestamp>()
+  for at, verdict in verdicts {
+    if verdict is not :conflict(_) { starts.add(catalog.span_start(span, batch[at].time)) }
+  }
+
+  starts
+}
+
+// Fails if a query of a span that begins at one of `starts` would meet damage.
+fn Store.check_spans(edit self, starts: Set<Timestamp>) {
+  claim if succeeds {
+    (@seals_size == 0 or Inspector.check(name: "seals", size: @seals_size) returned _)
+      and have_been_checked(:open, @catalog.open, starts)
+      and have_been_checked(:sealed, @catalog.sealed, starts)
+  }
+
+  if @seals_size > 0 { @inspector.check(@folder, seals_name, @seals_size) }
   for segment in @catalog.open {
-    if segment.id.start == start { @inspector.check(@folder, :open, segment) }
+    if starts.has(segment.id.start) {
+      @inspector.check(@folder, State.open.file_name(segment.id), segment.size)
+    }
   }
 
   for segment in @catalog.sealed {
-    if segment.id.start == start { @inspector.check(@folder, :sealed, segment) }
+    if starts.has(segment.id.start) {
+      @inspector.check(@folder, State.sealed.file_name(segment.id), segment.size)
+    }
+  }
+}
+
+spec fn have_been_checked(state: State, segments: [Segment], starts: Set<Timestamp>) -> Bool {
+  every segment in segments {
+    not starts.has(segment.id.start)
+      or Inspector.check(name: state.file_name(segment.id), size: segment.size) returned _
   }
 }
 
