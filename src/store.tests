@@ -183,6 +183,22 @@ test "a run that's given an older head doesn't take a lost reading for a duplica
   expect store.add([lost]) fails Damaged { file: "head", problem: "an older one has replaced it" }
 }
 
+test "a run notices an older head though another run has made up its sizes" {
+  var store = open_store()
+  _ = store.add([reading("KIL,1")])
+  older = store.folder.read("head")
+  _ = store.add([reading("KIL,2")])
+
+  store.folder.save("head", older)
+  var other = open_store()
+  _ = other.add([reading(each("KIL,3", "MLO,1"))])
+  if each(false, true) { _ = other.seal(reading("KIL,0", 23).time) }
+  expect store.add([reading("KIL,2")]) fails Damaged {
+    file: "head",
+    problem: "an older one has replaced it",
+  }
+}
+
 test "a head with a right checksum that can't be decoded is damage" {
   var draft = Draft("head")
   draft.add("junk")
