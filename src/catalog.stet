@@ -162,8 +162,24 @@ pub fn Catalog.put_open(edit self, take segment: Segment) {
   @open.push(segment)
 }
 
+// True if the entry has no fewer readings from any station, and a place for each of their numbers.
+spec fn Segment.has_room_for(self, earlier: Segment) -> Bool {
+  every station: Text {
+    @count_for(station) >= earlier.count_for(station) and every number: u64 {
+      if earlier.may_hold(station, number) { @may_hold(station, number) }
+    }
+  }
+}
+
 // Returns true if each segment that was open has been sealed since, or is open and no shorter.
 pub fn has_only_grown(was_open: [Segment], open: [Segment], sealed_since: [Segment]) -> Bool {
+  // It never accepts a catalog which shows that a reading has gone.
+  claim if result {
+    every earlier in was_open {
+      any later in open + sealed_since { later.id == earlier.id and later.has_room_for(earlier) }
+    }
+  }
+
   sizes = Map.of(open, segment => (segment.id, segment.size))
   sealed = Set.of(sealed_since.map(segment => segment.id))
   was_open.all(earlier => {
