@@ -171,7 +171,7 @@ spec fn Segment.has_room_for(self, earlier: Segment) -> Bool {
   }
 }
 
-// Returns true if each segment that was open has been sealed since, or is open and no shorter.
+// Returns true if each segment that was open is still listed, and nothing shows that it has shrunk.
 pub fn has_only_grown(was_open: [Segment], open: [Segment], sealed_since: [Segment]) -> Bool {
   // It never accepts a catalog which shows that a reading has gone.
   claim if result {
@@ -180,9 +180,22 @@ pub fn has_only_grown(was_open: [Segment], open: [Segment], sealed_since: [Segme
     }
   }
 
-  sizes = Map.of(open, segment => (segment.id, segment.size))
-  sealed = Set.of(sealed_since.map(segment => segment.id))
+  still_open = Map.of(open, segment => (segment.id, segment))
+  sealed = Map.of(sealed_since, segment => (segment.id, segment))
   was_open.all(earlier => {
-    sealed.has(earlier.id) or (sizes.get(earlier.id) is some(size) and size >= earlier.size)
+    if sealed.get(earlier.id) is some(later) { return later.has_grown_from(earlier) }
+    later = still_open.get(earlier.id) else return false
+    later.size >= earlier.size and later.has_grown_from(earlier)
+  })
+}
+
+// Returns true if adding readings to `earlier` could have led to this entry.
+fn Segment.has_grown_from(self, earlier: Segment) -> Bool {
+  claim if result { @has_room_for(earlier) }
+
+  earlier.stations.all((station, was) => {
+    now = @stations.get(station) else return false
+    now == was
+      or (now.count > was.count and now.lowest <= was.lowest and was.highest <= now.highest)
   })
 }

@@ -38,3 +38,19 @@ test "a segment records each station's range of numbers" {
   expect segment.stations.get("KIL") == Holding { lowest: 2, highest: 9, count: 3 }
   expect segment.count() == 4
 }
+
+fn segment_of(numbers: [u8]) -> Segment {
+  var segment = Catalog { span: 3600 }.destination(at("2027-01-06T06:00:00Z"))
+  for number in numbers {
+    segment.record(Reading.parse("S{number % 3},{number},2027-01-06T06:00:00Z,0"))
+  }
+
+  segment
+}
+
+test "a segment that's only added to has only grown" (first: List<u8>, added: List<u8>) {
+  earlier = segment_of(first)
+  later = segment_of(first + added)
+  expect has_only_grown([earlier], [later], []) and has_only_grown([earlier], [], [later])
+  expect has_only_grown([later], [earlier], []) == added.is_empty()
+}
