@@ -490,6 +490,20 @@ test "an open file is kept if its sealed copy doesn't read back" with scenarios 
   })
 }
 
+test "a head from before a sealed file was made is damage, and not an emptier store"
+    with scenarios {
+  with_store(() => {
+    older = scenarios.read_file_bytes("db/head") else panic("init made that file")
+    _ = output_of("load db", sealed_line)
+    _ = output_of(seal_all)
+    scenarios.write_file("db/head", older)
+    for command in ["verify db", "query db", "status db", "load db", seal_all] {
+      expect run_command(command, input: sealed_line)
+        == error(3, "head is damaged: it doesn't list sealed/2027-01-06T060000Z.partition")
+    }
+  })
+}
+
 test "init doesn't start afresh in a store that has lost its head" with scenarios {
   with_busy_store(() => {
     harm("head", :remove)
