@@ -578,3 +578,39 @@ test "the store acts as a plain list that keeps each identity's first reading" (
     expect output_of("verify db").starts_with("ok: {kept.size} reading")
   })
 }
+
+// Each batch is loaded, and then perhaps everything is sealed.
+data Round { batch: List<Sent>, then_seal: Bool }
+type Rounds = List<Round> where it.size <= 4
+
+// Plays the rounds, and returns the lines that the store had at the last seal, if there was one.
+fn play(rounds: [Round]) -> Text {
+  var sealed = ""
+  for round in rounds {
+    _ = run_command("load db", input: round.batch.map(sent => sent.line()).join(""))
+    if round.then_seal {
+      _ = output_of(seal_all)
+      sealed = output_of("query db")
+    }
+  }
+
+  sealed
+}
+
+test "whichever older head is put back, no sealed reading is quietly left out or stored again" (
+  earlier: Rounds,
+  later: Rounds,
+) with scenarios {
+  with_store(() => {
+    _ = play(earlier)
+    older = scenarios.read_file_bytes("db/head") else panic("init made that file")
+    sealed = play(later)
+    scenarios.write_file("db/head", older)
+
+    found = run_command("query db")
+    is_whole = sealed.lines().all(text => found.stdout.lines().has(text))
+    expect found.exit_code == if is_whole { 0 } else { 3 }
+    expect run_command("verify db").exit_code == found.exit_code
+    expect not run_command("load db", input: sealed).stdout.contains("stored")
+  })
+}
