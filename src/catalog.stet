@@ -52,6 +52,13 @@ pub SegmentId is Shown {
   }
 }
 
+// Returns false for a file that isn't a segment's, such as a note or an unfinished save.
+fn is_segment_name(name: Str) -> Bool {
+  (start, some(kind)) = name.cut('.') else return false
+  start.ends_with("Z")
+    and (kind == "partition" or kind.strip_prefix("correction-")?.to_u64() is not none)
+}
+
 // What a segment has from one station. There may be gaps between the lowest and highest numbers.
 pub data Holding { lowest: u64, highest: u64, count: Size }
 
@@ -151,6 +158,14 @@ pub fn Catalog.destination(self, start: Timestamp) -> Segment {
   }
 
   Segment { id: SegmentId { start, number } }
+}
+
+// Returns the first of the names that's a segment's, but not that of any listed segment.
+pub fn Catalog.first_unlisted(self, names: [Text]) -> Text? {
+  var listed = Set<Text>()
+  for segment in @open { listed.add("{segment.id}") }
+  for segment in @sealed { listed.add("{segment.id}") }
+  names.first_where(name => is_segment_name(name) and not listed.has(name))
 }
 
 // Records an open segment that's new or has grown.

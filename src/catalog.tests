@@ -54,3 +54,13 @@ test "a segment that's only added to has only grown" (first: List<u8>, added: Li
   expect has_only_grown([earlier], [later], []) and has_only_grown([earlier], [], [later])
   expect has_only_grown([later], [earlier], []) == added.is_empty()
 }
+
+test "only a segment's name counts as unlisted" {
+  catalog = Catalog { span: 3600, sealed: [segment_of([])] }
+  listed = "2027-01-06T060000Z.partition"
+  others: List<Text> = [listed, "notes.txt", "{listed}.bak", ".{listed}.1f.saving~", "._{listed}"]
+  expect catalog.first_unlisted(others) is none
+
+  unlisted = each("2027-01-06T070000Z.partition", "2027-01-06T060000Z.correction-12")
+  expect catalog.first_unlisted(others + [unlisted]) == unlisted
+}

@@ -64,11 +64,19 @@ pub fn Store.open_to_edit(path: Path) -> Store { Store.of(io.Folder.open_to_edit
 
 fn Store.of(take folder: io.Folder) -> Store {
   if not has_store(folder) { fail Unusable.no_store }
+
+  // A segment is in the head before it has a file in sealed/, and stays there. So a head that's
+  // read after this listing has to know every name, even if a seal is running.
+  sealed_names = folder.list_names("sealed") catch io.Error { reason: :missing, .. } { [] }
   head = read_head(folder)
   catalog = Catalog {
     span: head.span,
     open: head.open,
     sealed: read_seals(folder, 0, head.seals_size),
+  }
+
+  if catalog.first_unlisted(sealed_names) is some(name) {
+    fail Damaged { file: head_name, problem: "it doesn't list sealed/{name}" }
   }
 
   Store { folder, catalog, seals_size: head.seals_size, ledger: Ledger(), inspector: Inspector() }
