@@ -490,6 +490,16 @@ test "an open file is kept if its sealed copy doesn't read back" with scenarios 
   })
 }
 
+test "verify reports a bad sealed copy, which stops every load" with scenarios {
+  with_busy_store(() => {
+    name = "sealed/2027-01-06T070000Z.partition"
+    scenarios.write_file("db/{name}", "junk")
+    damage = error(3, "{name} is damaged: it isn't a copy of its open file")
+    expect run_command("load db backlog") == damage
+    expect run_command("verify db") == damage
+  })
+}
+
 test "a head from before a sealed file was made is damage, and not an emptier store"
     with scenarios {
   with_store(() => {
