@@ -500,6 +500,46 @@ test "verify reports a bad sealed copy, which stops every load" with scenarios {
   })
 }
 
+// How far the sealing of a store's one segment has got.
+type Stage = open | copied | sealed
+
+fn with_store_at(stage: Stage, scene: fn()) {
+  with_store(() => {
+    _ = output_of("load db", sealed_line)
+    unsealed = all_files()
+    if stage != :open { _ = output_of(seal_all) }
+    if stage == :copied {
+      for path, contents in unsealed { scenarios.write_file(path, contents) }
+    }
+
+    scene()
+  })
+}
+
+test "verify passes a store just if it can be queried, loaded and sealed" with scenarios {
+  stage = each(Stage.all)
+  partition = "2027-01-06T060000Z.partition"
+  name = each("head", "seals", "open", "sealed", "open/{partition}", "sealed/{partition}")
+  how = each(Harm.all)
+  with_store_at(stage, () => {
+    if scenarios.read_file_bytes("db/{name}") is not none {
+      harm(name, how)
+    } else {
+      scenarios.main_host().edit_disk(disk => {
+        with Fs, Disk, FileInfo, FileControl = edit disk {
+          io.Folder.open_to_edit("db").remove_tree(name)
+        }
+      })
+    }
+
+    verified = run_command("verify db").exit_code
+    is_usable = ["query db", "load db", seal_all].all(
+      command => run_command(command, input: backlog).exit_code == 0
+    )
+    expect verified == if is_usable { 0 } else { 3 }
+  })
+}
+
 test "a head from before a sealed file was made is damage, and not an emptier store"
     with scenarios {
   with_store(() => {
