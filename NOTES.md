@@ -29,7 +29,8 @@
 - A span with no readings has no file and isn't sealed, so its first readings make a partition however late they are.
 - Late readings for a span share one correction segment until the next seal, and then a new one is started.
 - A seal of several segments that's cut off may have sealed only some. One that meets a damaged open file seals the others, and exits with 3.
-- A sealed copy replaces its open file only if it has the same readings. If they differ, or a seal was cut off and the open file is now too damaged to compare, both are kept, and loads and seals stop with 3 until the copy is moved out of sealed/.
+- A sealed copy replaces its open file only if it has the same readings. If they differ, or a seal was cut off and the open file is now too damaged to compare, both are kept, and loads, seals and verify exit with 3 until the copy is moved out of sealed/.
+- A copy of a store has to keep its empty folders. If open/ or sealed/ is missing, verify exits with 3, and a command that would write there exits with 2.
 - Readings at the same instant are printed by station and then by number.
 - A query has every reading that was acknowledged before it began, and may have some later ones. If it meets damage, it stops with 3 after printing the earlier spans.
 - Running init again with the same span does nothing, and with another span is refused.

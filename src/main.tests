@@ -320,6 +320,7 @@ table Concurrent | arguments: Str {
   seal           | seal_all
   query          | "query db"
   status         | "status db"
+  verify         | "verify db"
 }
 
 test "two commands at once act as if one ran after the other" with scenarios {

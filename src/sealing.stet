@@ -77,6 +77,18 @@ fn Store.finish_seals(edit self) {
   for name in copied { @folder.remove("open/{name}") }
 }
 
+// Fails if an open segment has a sealed copy that the next load or seal would refuse.
+pub fn Store.check_any_copy(self, open: Segment) {
+  claim never uses files except [files.read]
+
+  if not @folder.exists(State.sealed.file_name(open.id)) { return }
+  _ = check_sealed_copy(@folder, open, sealed_draft(@folder, open)) catch Damaged(damage) {
+    // This takes no lock, so the segment may have grown or been sealed since the catalog was read.
+    if read_head(@folder).open.has(open) { fail damage }
+    return
+  }
+}
+
 // Returns all that an open segment's sealed file has to hold.
 fn sealed_draft(folder: io.Folder, open: Segment) -> Draft {
   claim never uses files except [files.read]

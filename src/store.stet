@@ -308,6 +308,8 @@ pub fn Store.source(self, file: SegmentFile) -> Source {
   }
 }
 
+pub fn Store.has_folder(self, state: State) -> Bool { @folder.exists(state.name) }
+
 // Writes the draft after the file's committed bytes, in place of any that a crash left there.
 fn append(folder: io.Folder, draft: Draft) {
   claim before io.File.resize(_, size) { size == draft.start }

@@ -140,6 +140,15 @@ test "a true sealed copy is adopted, unless its open file is too damaged to comp
   }
 }
 
+test "verify doesn't blame a copy of a segment that has grown since it began" {
+  var store = open_store()
+  _ = store.add([reading("KIL,1")])
+  verifier = Store.open_to_read("db")
+  _ = store.add([reading("KIL,2")])
+  store.plant_copy([reading("KIL,1"), reading("KIL,2")])
+  expect verify.verify(verifier) == verify.Findings { readings: 1, problems: [] }
+}
+
 test "a file with right checksums and other readings than the catalog's isn't sealed" {
   var store = open_store()
   _ = store.add([reading("KIL,1"), reading("KIL,2")])

@@ -1,6 +1,7 @@
 // The verify command: reads every file in full, and looks for what should never be there.
 import ./catalog
 import ./frames { Damaged }
+import ./segment_file { State }
 import ./store { SegmentFile, Store }
 
 pub data Findings { readings: Int, problems: List<Text> }
@@ -9,6 +10,10 @@ pub fn verify(store: Store) -> Findings {
   var numbers = Map<Text, List<u64>>(), problems = List<Text>()
   for file in store.files() {
     check_file(store, file, edit numbers) catch Damaged(damage) { problems.push("{damage}") }
+  }
+
+  for state in State.all {
+    if not store.has_folder(state) { problems.push("the folder {state.name}/ is missing") }
   }
 
   var readings = 0
@@ -35,4 +40,6 @@ fn check_file(store: Store, file: SegmentFile, edit numbers: Map<Text, List<u64>
 
     numbers.get_or_insert(reading.station, []).push(reading.sequence)
   })
+
+  if file.state == :open { store.check_any_copy(file.segment) }
 }
