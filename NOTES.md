@@ -34,3 +34,4 @@
 - Readings at the same instant are printed by station and then by number.
 - A query has every reading that was acknowledged before it began, and may have some later ones. If it meets damage, it stops with 3 after printing the earlier spans.
 - Running init again with the same span does nothing, and with another span is refused.
+- If its output is a pipe that has been closed, as by `| head`, a load exits with 2 and any other command with 141.

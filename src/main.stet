@@ -120,7 +120,7 @@ fn run(command: Command) -> Exit {
       findings = verify.verify(Store.open_to_read(folder.path()))
       for problem in findings.problems { _ = report(:damaged, problem) }
       if not findings.problems.is_empty() { return :damaged }
-      Console.print("ok: {findings.readings.with_noun("reading", "readings")}")
+      io.with_stdout(print => print("ok: {findings.readings.with_noun("reading", "readings")}\n"))
     }
   }
 
