@@ -181,6 +181,25 @@ test "a span is sealed only once it has ended, by the clock unless a time is giv
   })
 }
 
+test "a store keeps to the span that it was given, before and after a seal" with scenarios {
+  on_machine(() => {
+    _ = output_of("init db --span 10m")
+    _ = output_of("load db", line("KIL,1", "06:15") + line("KIL,2", "06:25"))
+    expect output_of("seal db --before 2027-01-06T06:29:59Z")
+      == "2027-01-06T061000Z.partition sealed 1 reading\n"
+
+    _ = output_of("load db", line("KIL,3", "06:19"))
+    expect output_of("status db").lines() == [
+      "span 10m0s",
+      "2027-01-06T061000Z.partition sealed 1 reading",
+      "2027-01-06T061000Z.correction-1 open 1 reading",
+      "2027-01-06T062000Z.partition open 1 reading",
+    ]
+
+    expect output_of("verify db") == "ok: 3 readings\n"
+  })
+}
+
 // Crashes and races
 
 // These are in the store at the start of each test below, and the first is sealed.
@@ -574,6 +593,7 @@ type Few = Int where 0 <= it <= 5
 data Sent { station: Station, sequence: Few, half_hour: Few, is_high: Bool }
 type Step = load(List<Sent>) | seal(before: Few) | query(from: Few, to: Few, station: Station?)
 type Steps = List<Step> where it.size <= 12
+type SpanMinutes = Int where 1 <= it <= 200
 
 fn time_at(half_hour: Int) -> Text { "2027-01-06T0{half_hour / 2}:{half_hour % 2 * 3}0:00Z" }
 
@@ -588,9 +608,12 @@ fn model_query(kept: [Sent], from: Int, to: Int) -> Text {
     .join("")
 }
 
-test "the store acts as a plain list that keeps each identity's first reading" (steps: Steps)
-    with scenarios {
-  with_store(() => {
+test "the store acts as a plain list that keeps each identity's first reading" (
+  steps: Steps,
+  span: SpanMinutes,
+) with scenarios {
+  on_machine(() => {
+    _ = output_of("init db --span {span}m")
     var kept = List<Sent>()
     for step in steps {
       match step {

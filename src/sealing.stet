@@ -132,6 +132,8 @@ fn check_sealed_copy(folder: io.Folder, open: Segment, draft: Draft) -> Segment 
 
 // Lists the sealed copies in place of their open segments.
 fn Store.commit_seals(edit self, copies: [Segment]) {
+  claim before save_head(_, head) { head.span == old @catalog.span }
+
   // A segment leaves the head only if it has a copy, and the head counts the copies' entries.
   claim before save_head(_, head) {
     every segment in old @catalog.open {
