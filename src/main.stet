@@ -37,6 +37,14 @@ claim never uses files except [
   io.File.sync,
 ]
 
+// Nothing is created without its syncs, and no writer shares the lock.
+claim before io.Folder.save(_, _, _, _, durable) { durable }
+claim before io.Folder.save_new(_, _, _, _, durable) { durable }
+claim before io.Folder.open_to_write(_, _, _, _, durable) { durable }
+claim before io.Folder.make_folders(_, _, _, durable) { durable }
+claim before io.make_folders(_, durable) { durable }
+claim before io.Folder.lock(_, _, is_shared) { not is_shared }
+
 // Stores ground tremor readings by time.
 type Command =
   | init(store: cli.File, Init)                   // create a store in a folder

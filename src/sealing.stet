@@ -96,7 +96,7 @@ fn sealed_draft(folder: io.Folder, open: Segment) -> Draft {
     result.name == State.sealed.file_name(open.id) and result.start == 0
   }
 
-  // It has the open file's readings, with the same times and values, each as often.
+  // It has the open file's readings, with the same times and values, each as often, in time order.
   claim every contents: List<u8> {
     every held: List<Reading> {
       if succeeds
@@ -104,7 +104,9 @@ fn sealed_draft(folder: io.Folder, open: Segment) -> Draft {
           and open.size <= contents.size
           and segment_file.holds(contents[..open.size], held) {
         any sorted: List<Reading> {
-          is_permutation(sorted, held) and segment_file.holds(result.bytes, sorted)
+          is_permutation(sorted, held)
+            and segment_file.holds(result.bytes, sorted)
+            and every at in 1..sorted.size { sorted[at - 1].time <= sorted[at].time }
         }
       }
     }

@@ -92,6 +92,15 @@ test "two runs that keep forgetting what's stored still judge as a plain map doe
     == verify.Findings { readings: kept.size, problems: [] }
 }
 
+test "a run that goes on storing remembers no more than its ledger's capacity" {
+  var store = open_store()
+  store.ledger = Ledger(capacity: 3)
+  for number in 0..10 {
+    _ = store.add([reading("KIL,{number}")])
+    expect store.ledger.known.size <= 3
+  }
+}
+
 // Leaves a sealed copy of these readings, as a seal that was killed would, but with right checksums
 // whatever they are.
 fn Store.plant_copy(self, readings: [Reading]) {
