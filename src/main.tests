@@ -560,6 +560,28 @@ test "verify passes a store just if it can be queried, loaded and sealed" with s
   })
 }
 
+test "an open file that a killed seal left is kept if its sealed file is damaged" with scenarios {
+  partition = "2027-01-06T060000Z.partition"
+  with_store_at(:open, () => {
+    open = scenarios.read_file_bytes("db/open/{partition}") else panic("the load made that file")
+    _ = output_of(seal_all)
+    scenarios.write_file("db/open/{partition}", open)
+    harm("sealed/{partition}", :cut_short)
+
+    result = run_command(each(seal_all, "load db"), input: line("KIL,9", "08:00"))
+    expect scenarios.read_file_bytes("db/open/{partition}") == open
+    expect result == error(3, "sealed/{partition} is damaged: it's cut short")
+  })
+}
+
+test "a note in open/ is kept though sealed/ has one of the same name" with scenarios {
+  with_store(() => {
+    for folder in ["open", "sealed"] { scenarios.write_file("db/{folder}/notes.txt", folder) }
+    _ = output_of("load db", sealed_line)
+    expect scenarios.read_file("db/open/notes.txt") == "open"
+  })
+}
+
 test "a head from before a sealed file was made is damage, and not an emptier store"
     with scenarios {
   with_store(() => {
