@@ -582,6 +582,26 @@ test "a note in open/ is kept though sealed/ has one of the same name" with scen
   })
 }
 
+test "no command changes a file that isn't the store's, and only the store's names get in its way"
+    with scenarios {
+  name = each("head", "seals", "notes.txt", ".keep", "old/copy", "2027-01-06T060000Z.partition.bak")
+  folders = ["db", "db/open", "db/sealed"]
+  is_before_init = each(false, true)
+  is_stores_name = name is "head" | "seals"
+  places = if is_before_init { folders[..1] } else { folders[1..] }
+  on_machine(() => {
+    if not is_before_init { _ = output_of("init db") }
+    for folder in places { scenarios.write_file("{folder}/{name}", "mine") }
+
+    commands = ["init db", "load db", seal_all, "load db", "query db", "verify db"]
+    codes = commands.map(command => run_command(command, input: backlog).exit_code)
+    for folder in places { expect scenarios.read_file("{folder}/{name}") == "mine" }
+    for code in codes {
+      expect code == if is_before_init and is_stores_name { 3 } else { 0 }
+    }
+  })
+}
+
 test "a head from before a sealed file was made is damage, and not an emptier store"
     with scenarios {
   with_store(() => {

@@ -160,7 +160,7 @@ fn add_block(edit draft: Draft, readings: [Reading]) -> ProofOnly<StoredBlock> {
 }
 
 // An open file, which stays readable even if a seal then removes it.
-pub type Source { pub readonly segment: Segment, state: State, reader: frames.Reader }
+pub type Source { pub readonly segment: Segment, pub readonly state: State, reader: frames.Reader }
 
 // True if the file's committed bytes hold these readings, as far as any read has shown.
 pub spec fn Source.holds(self, contents: [u8], readings: [Reading]) -> Bool {
