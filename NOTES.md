@@ -30,6 +30,8 @@
 - Late readings for a span share one correction segment until the next seal, and then a new one is started.
 - A seal of several segments that's cut off may have sealed only some. One that meets a damaged open file seals the others, and exits with 3.
 - A sealed copy replaces its open file only if it has the same readings. If they differ, or a seal was cut off and the open file is now too damaged to compare, both are kept, and loads, seals and verify exit with 3 until the copy is moved out of sealed/.
+- If a killed seal left an open file after its commit, and the sealed file is now damaged, both are kept. Loads and seals exit with 3 until the store is restored, or one of the two is moved out.
+- A folder with a file named head or seals, or with anything in open/ or sealed/, is taken for a store, so init won't start a new one there.
 - A copy of a store has to keep its empty folders. If open/ or sealed/ is missing, verify exits with 3, and a command that would write there exits with 2.
 - Readings at the same instant are printed by station and then by number.
 - A query has every reading that was acknowledged before it began, and may have some later ones. If it meets damage, it stops with 3 after printing the earlier spans.

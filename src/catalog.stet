@@ -53,7 +53,7 @@ pub SegmentId is Shown {
 }
 
 // Returns false for a file that isn't a segment's, such as a note or an unfinished save.
-fn is_segment_name(name: Str) -> Bool {
+pub fn is_segment_name(name: Str) -> Bool {
   (start, some(kind)) = name.cut('.') else return false
   start.ends_with("Z")
     and (kind == "partition" or kind.strip_prefix("correction-")?.to_u64() is not none)

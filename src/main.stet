@@ -7,7 +7,7 @@ import ./catalog { Segment, Span }
 import ./frames { Damaged }
 import ./load
 import ./query
-import ./segment_file { Query, Source, State, TimeRange }
+import ./segment_file { Query, State, TimeRange }
 import ./store { Store, Unusable }
 import ./verify
 
@@ -38,11 +38,7 @@ claim never uses files except [
 ]
 
 // The only file that's ever removed is a segment's open one, once its sealed one has been checked.
-claim before io.Folder.remove(_, name, _) {
-  any Source.check(sealed, _) returned _ {
-    sealed.state == :sealed and name == State.open.file_name(sealed.segment.id)
-  }
-}
+claim before io.Folder.remove(_, name, _) { store.has_sound_replacement(name) }
 
 // Nothing is created without its syncs, and no writer shares the lock.
 claim before io.Folder.save(_, _, _, _, durable) { durable }

@@ -22,12 +22,20 @@ spec fn is_copy_checked(id: SegmentId) -> Bool {
   }
 }
 
+// True if the name is that of a segment's open file, and its sealed file has read back in full.
+pub spec fn has_sound_replacement(name: Str) -> Bool {
+  any Source.check(sealed, _) returned _ {
+    sealed.state == :sealed and name == State.open.file_name(sealed.segment.id)
+  }
+}
+
 // Seals the open segment of every span that has ended by `cutoff`.
 pub fn Store.seal(edit self, cutoff: Timestamp) -> Sealed {
   claim before Store.commit_seals(_, copies) {
     every sealed in copies { is_copy_checked(sealed.id) }
   }
 
+  claim before io.Folder.remove(_, name, _) { has_sound_replacement(name) }
   claim before io.Folder.remove(_, _, _) { last Store.commit_seals returned _ }
 
   _lock = @folder.lock()
@@ -35,6 +43,8 @@ pub fn Store.seal(edit self, cutoff: Timestamp) -> Sealed {
 
   var segments = List<Segment>(), damage = List<Damaged>()
   for segment in @catalog.open {
+    invariant every sealed in segments { has_sound_replacement(State.open.file_name(sealed.id)) }
+
     if not catalog.has_ended(@catalog.span, segment.id.start, cutoff) { continue }
     draft = sealed_draft(@folder, segment) catch Damaged(found) {
       damage.push(found)
@@ -58,12 +68,14 @@ fn Store.finish_seals(edit self) {
     every sealed in copies { is_copy_checked(sealed.id) }
   }
 
+  claim before io.Folder.remove(_, name, _) { has_sound_replacement(name) }
   claim before io.Folder.remove(_, _, _) { last Store.commit_seals returned _ }
   claim before io.Folder.remove(_, _, _) {
     check_sealed_copy never failed and append never failed and save_head never failed
   }
 
-  copied = Set.of(@folder.list_names("open").filter(name => @folder.exists("sealed/{name}")))
+  names = @folder.list_names("open").filter(name => catalog.is_segment_name(name))
+  copied = Set.of(names.filter(name => @folder.exists("sealed/{name}")))
   if copied.is_empty() { return }
   @folder.sync("sealed")  // Whoever named a copy may have been killed before syncing the name.
 
@@ -74,7 +86,13 @@ fn Store.finish_seals(edit self) {
   }
 
   @commit_seals(segments)
-  for name in copied { @folder.remove("open/{name}") }
+  for sealed in @catalog.sealed {
+    if not copied.has("{sealed.id}") { continue }
+
+    // The commit may be from long ago, and the open file may now be the only sound one.
+    Source.open(@folder, :sealed, sealed).check(_ => {})
+    @folder.remove(State.open.file_name(sealed.id))
+  }
 }
 
 // Fails if an open segment has a sealed copy that the next load or seal would refuse.

@@ -181,6 +181,7 @@ pub fn Source.open(folder: io.Folder, state: State, segment: Segment) -> Source 
       and result.reader.at == 0
       and result.reader.end == segment.size
       and identical(result.segment, segment)
+      and result.state == state
   }
 
   reader = frames.Reader.open(folder, state.file_name(segment.id), end: segment.size)

@@ -53,6 +53,7 @@ pub fn create(path: Path, span: Span) {
 // A store that has lost its head is damaged, and mustn't be taken for a place to start a new one.
 fn has_store(folder: io.Folder) -> Bool {
   folder.exists(head_name)
+    or folder.exists(seals_name)
     or State.all.any(
       state => folder.exists(state.name) and not folder.list_names(state.name).is_empty()
     )
