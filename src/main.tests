@@ -98,6 +98,16 @@ test "a malformed or unfinished line is refused, and the rest are stored" with s
   })
 }
 
+// An empty file and a full one, both saved with marks and then joined, begin like this.
+test "a resend after two byte-order marks is a duplicate" with scenarios {
+  with_store(() => {
+    sent = line("KIL,1", "06:10")
+    expect output_of("load db", sent + "\u{feff}\u{feff}" + sent)
+      == "KIL,1,stored\nKIL,1,duplicate\n"
+    expect output_of("query db") == sent
+  })
+}
+
 test "a sender that pauses is answered, and holds up no other load" with scenarios {
   with_store(() => {
     live = start_command("load db")
