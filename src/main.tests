@@ -108,6 +108,22 @@ test "a resend after two byte-order marks is a duplicate" with scenarios {
   })
 }
 
+table Padding | characters: Str {
+  space       | " "
+  tab         | "\t"
+  blank_line  | "\r\n"
+  mark        | "\u{feff}"
+}
+
+test "no padding before a line changes its reading" (padding: List<Padding>) with scenarios {
+  with_store(() => {
+    sent = line("KIL,1", "06:10")
+    padded = padding.map(piece => piece.characters).join("") + sent
+    expect output_of("load db", padded + sent) == "KIL,1,stored\nKIL,1,duplicate\n"
+    expect output_of("query db") == sent
+  })
+}
+
 test "a sender that pauses is answered, and holds up no other load" with scenarios {
   with_store(() => {
     live = start_command("load db")
