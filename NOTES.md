@@ -16,10 +16,10 @@
 
 ## Other rules
 - A resend is a duplicate if its time and value mean the same, however they're spelled. One with another time is a conflict, even if that time is in another span.
-- A station's name is case-sensitive, and has no commas, double quotes, spaces or control characters. A sequence number is from 0 to 2^64 - 1.
+- A station's name is compared byte for byte, and has no commas, double quotes, spaces or control characters. A sequence number is from 0 to 2^64 - 1.
 - Times are kept to the nanosecond, in years 0 to 9999, and printed in UTC. Further digits are dropped, and a leap second counts as the next second.
 - A value is rounded to the nearest 64-bit float, and has to be finite. -0 is 0.
-- Input has no header line. Blank lines, spaces around a line, CR LF and a byte-order mark are ignored.
+- Input has no header line. Blank lines, spaces around a line, CR LF and byte-order marks before a line are ignored.
 - A malformed line is reported on standard error, and gets no answer on standard output. A last line with no newline counts as malformed, since its value may be cut short.
 - A load commits 4 MiB of input at a time, or what has arrived within 100 ms. One that fails or is killed keeps its earlier batches, and may have stored one that it didn't answer.
 - A load stops with 3, and stores nothing of that batch, if a reading that it would acknowledge, new or resent, is in a span that has a damaged file, open or sealed. A load that keeps running notices a missing or shortened file at once, and may take a minute to notice other damage to bytes that it has already checked.

@@ -61,7 +61,8 @@ fn parse_batch(lines: [u8], edit line_number: Int, edit tally: Tally) -> Batch {
   var batch = Batch {}
   for raw_line in lines.split('\n') {
     line_number += 1
-    line = (raw_line.strip_prefix("\u{feff}") else raw_line).trim()
+    var line = raw_line.trim()
+    while line.strip_prefix("\u{feff}") is some(rest) { line = rest.trim() }
     if line.is_empty() { continue }
     reading = Reading.parse(line) catch problem {
       refuse_line(line_number, problem.message, edit tally)
