@@ -217,6 +217,16 @@ test "a run notices an older head though another run has made up its sizes" {
   }
 }
 
+test "a run stops if its folder is set aside and a copy is restored" {
+  create("backup", 3600)
+  var store = open_store()
+  _ = store.add([reading("KIL,1")])
+
+  io.rename("db", "discarded")
+  io.rename("backup", "db")
+  expect store.add([reading("KIL,2")]) fails Damaged { file: "head", .. }
+}
+
 test "a head with a right checksum that can't be decoded is damage" {
   var draft = Draft("head")
   draft.add("junk")
