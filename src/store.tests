@@ -227,6 +227,30 @@ test "a run stops if its folder is set aside and a copy is restored" {
   expect store.add([reading("KIL,2")]) fails Damaged { file: "head", .. }
 }
 
+type Place = db | backup | aside
+
+test "however folders are moved, a run acknowledges just what the store at its path then has" (
+  moves: List<(Place, Place)>,
+) {
+  create("backup", 3600)
+  var store = open_store()
+  _ = store.add([reading("KIL,1")])
+  for (from, to) in moves {
+    io.rename_new("./{from.name}", "./{to.name}") catch io.Error {
+      reason: :missing | :exists,
+      ..,
+    } {}
+  }
+
+  sent = reading(each("KIL,1", "KIL,2"))
+  verdicts = store.add([sent]) catch Damaged(_) { [] }
+  expect (verdicts.size == 1) == (io.exists("db") and Store.open_to_read("db").has(sent))
+}
+
+fn Store.has(self, wanted: Reading) -> Bool {
+  @files().any(file => @source(file).select(Query {}).has(wanted))
+}
+
 test "a head with a right checksum that can't be decoded is damage" {
   var draft = Draft("head")
   draft.add("junk")
