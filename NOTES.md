@@ -24,6 +24,7 @@
 - A load commits 4 MiB of input at a time, or what has arrived within 100 ms. One that fails or is killed keeps its earlier batches, and may have stored one that it didn't answer.
 - A load stops with 3, and stores nothing of that batch, if a reading that it would acknowledge, new or resent, is in a span that has a damaged file, open or sealed. A load that keeps running notices a missing or shortened file at once, and may take a minute to notice other damage to bytes that it has already checked.
 - A load that's running stops with 3 if an older head is put back, as by a restore, unless other commands have since brought each segment back to the same counts and ranges of numbers, or beyond.
+- A load that's running stops with 3 at its next batch if its store's path no longer leads to the folder that it opened.
 - Every command stops with 3 if sealed/ has a segment's file that the head doesn't list. Files with other names are ignored. If nothing has been sealed since an older head, a new command can't tell, and goes on from that head.
 - Spans are whole seconds, counted from the start of year 0, so one that divides a day lines up with midnight UTC.
 - A span with no readings has no file and isn't sealed, so its first readings make a partition however late they are.

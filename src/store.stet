@@ -24,6 +24,7 @@ data Head { span: Span, open: List<Segment> = [], seals_size: Size = 0 }
 Head is Bytes { is_saved = true }
 
 pub type Store {
+  path: Path,
   folder: io.Folder,
   pub readonly catalog: Catalog,
   seals_size: Size,
@@ -59,11 +60,11 @@ fn has_store(folder: io.Folder) -> Bool {
     )
 }
 
-pub fn Store.open_to_read(path: Path) -> Store { Store.of(io.Folder.open_to_read(path)) }
+pub fn Store.open_to_read(path: Path) -> Store { Store.of(path, io.Folder.open_to_read(path)) }
 
-pub fn Store.open_to_edit(path: Path) -> Store { Store.of(io.Folder.open_to_edit(path)) }
+pub fn Store.open_to_edit(path: Path) -> Store { Store.of(path, io.Folder.open_to_edit(path)) }
 
-fn Store.of(take folder: io.Folder) -> Store {
+fn Store.of(path: Path, take folder: io.Folder) -> Store {
   if not has_store(folder) { fail Unusable.no_store }
 
   // A segment is in the head before it has a file in sealed/, and stays there. So a head that's
@@ -80,12 +81,23 @@ fn Store.of(take folder: io.Folder) -> Store {
     fail Damaged { file: head_name, problem: "it doesn't list sealed/{name}" }
   }
 
-  Store { folder, catalog, seals_size: head.seals_size, ledger: Ledger(), inspector: Inspector() }
+  Store {
+    path,
+    folder,
+    catalog,
+    seals_size: head.seals_size,
+    ledger: Ledger(),
+    inspector: Inspector(),
+  }
 }
 
 // Catches up with what has been committed. The ledger relies on a store that only grows, so this
 // fails if the head has gone back, as when a copy is restored under a load that's running.
 fn Store.refresh(edit self) {
+  if not @is_in_place() {
+    fail Damaged { file: head_name, problem: "its folder has been moved" }
+  }
+
   head = read_head(@folder)
   sealed_since = read_seals(@folder, @seals_size, head.seals_size)
   if head.seals_size < @seals_size
@@ -96,6 +108,11 @@ fn Store.refresh(edit self) {
   @catalog.sealed.append(sealed_since)
   @catalog.open = head.open
   @seals_size = head.seals_size
+}
+
+// Returns true if the path still leads to the open folder, so that others will see what's written.
+fn Store.is_in_place(self) -> Bool {
+  io.stat(@path) is some(named) and @folder.stat() is some(held) and named.is_same_file(held)
 }
 
 // Stores the batch's new readings, all or none. When it returns, every verdict is durable.
