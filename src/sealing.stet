@@ -150,6 +150,13 @@ fn check_sealed_copy(folder: io.Folder, open: Segment, draft: Draft) -> Segment 
   sealed
 }
 
+// True if one of the frames among the bytes is the segment's entry.
+spec fn has_entry(contents: [u8], segment: Segment) -> Bool {
+  any start in 0..=contents.size {
+    any end in start..=contents.size { frames.spells(contents[start..end], segment) }
+  }
+}
+
 // Lists the sealed copies in place of their open segments.
 fn Store.commit_seals(edit self, copies: [Segment]) {
   claim before save_head(_, head) { head.span == old @catalog.span }
@@ -167,11 +174,22 @@ fn Store.commit_seals(edit self, copies: [Segment]) {
     }
   }
 
+  claim before append(_, seals) {
+    every sealed in copies { has_entry(seals.bytes, sealed) }
+  }
+
   claim if succeeds and not copies.is_empty() { save_head returned _ }
 
   if copies.is_empty() { return }
   var seals = Draft(seals_name, @seals_size)
-  for segment in copies { seals.add(bytes.encode(segment)) }
+  for done, segment in copies {
+    invariant every i in 0..done { has_entry(seals.bytes, copies[i]) }
+
+    spec start = seals.bytes.size
+    seals.add(bytes.encode(segment))
+    prove frames.spells(seals.bytes[start..seals.bytes.size], segment)
+  }
+
   append(@folder, seals)
 
   ids = Set.of(copies.map(segment => segment.id))
