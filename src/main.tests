@@ -138,6 +138,23 @@ test "a sender that pauses is answered, and holds up no other load" with scenari
   })
 }
 
+test "messages count lines from the start of the input, and not of a batch" with scenarios {
+  with_store(() => {
+    live = start_command("load db")
+    live.type_text(line("KIL,1", "06:10") + "\n")
+    expect becomes_true(1s, () => live.stdout() == "KIL,1,stored\n")
+
+    live.type_text("KIL,2\n" + line("KIL,1", "06:10", 2))
+    live.close_input()
+    expect live.wait_for_exit(1s) == 1
+    expect live.stderr().lines() == [
+      "tremor: line 3: expected STATION,SEQUENCE,TIME,VALUE",
+      "tremor: line 4: refused KIL,1,2027-01-06T06:10:00Z,2 and kept KIL,1,2027-01-06T06:10:00Z,1",
+      "tremor: 1 stored, 0 duplicate, 1 in conflict, 1 malformed",
+    ]
+  })
+}
+
 test "query gives a half-open range in time order, with ties by station and number" with scenarios {
   with_store(() => {
     lines = [
