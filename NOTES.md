@@ -4,6 +4,8 @@
 - **Can a station's sequence numbers start again,** as after a reboot? The spec says that station and number identify a reading, so this assumes not. If one did, its new readings would be refused as conflicts, and it would need a new name.
 - **Should the other version of a conflicting resend be kept?** It's reported in full and not stored, so the first version stands. There's no way to amend a reading.
 - **Should a late reading be taken when its span's sealed partition is damaged?** Its correction segment would be sound, but no query could print it until the store is restored. So it's refused, and the station keeps it to resend.
+- **Must a store notice files that were swapped by hand?** Another store's file of the same name can pass for this one's, and so can an older head if nothing has been sealed since. A query then prints other readings or fewer, and verify says ok, which are exceptions to rule 7. A store's own id in each checksum would stop the first, and needs a new file format. The second looks just like a killed load.
+- **May a running load trust checked bytes for a minute?** In that time it can acknowledge a reading in a span that has just been damaged, and that no query can print. Otherwise it would have to read the whole span again for every batch.
 
 ## Rules that must always hold
 1. A reading that was acknowledged is never lost, whenever the process is killed or the power fails.
