@@ -1,22 +1,22 @@
 # Notes
 
 ## Open questions
-- **Can a station's sequence numbers start again,** as after a reboot? The spec says that station and number identify a reading, so this assumes not. If one did, its new readings would be refused as conflicts, and it would need a new name.
-- **Should the other version of a conflicting resend be kept?** It's reported in full and not stored, so the first version stands. There's no way to amend a reading.
-- **Should a late reading be taken when its span's sealed partition is damaged?** Its correction segment would be sound, but no query could print it until the store is restored. So it's refused, and the station keeps it to resend.
-- **Must a store notice files that were swapped by hand?** Another store's file of the same name can pass for this one's, and so can an older head if nothing has been sealed since. A query then prints other readings or fewer, and verify says ok, which are exceptions to rule 7. A store's own id in each checksum would stop the first, and needs a new file format. The second looks just like a killed load.
-- **May a running load trust checked bytes for a minute?** In that time it can acknowledge a reading in a span that has just been damaged, and that no query can print. Otherwise it would have to read the whole span again for every batch.
+- **Should repair replace a bad sealed copy that a killed seal left?** The head doesn't list it yet, and it may hold readings that no other file has. So repair leaves it, names it and exits with 3, and it has to be moved out by hand.
+- **Are two backups of one store backups of each other?** This assumes not, so one can't repair or update the other, and a backup that takes over needs new backups.
 
 ## Rules that must always hold
 1. A reading that was acknowledged is never lost, whenever the process is killed or the power fails.
 2. No reading appears twice, whatever is resent, and however often the store recovers.
 3. A reading whose station and number are new is stored, however low the number and however late it comes.
 4. A resend never changes a stored reading. If its contents differ, I'm told, and it isn't acknowledged.
-5. A sealed file is never rewritten.
+5. A sealed file is never rewritten, except that repair puts a damaged one back, byte for byte as it was sealed.
 6. A query gives exactly the readings in its range, in time order, whichever files hold them.
-7. A damaged file is reported. It never passes for fewer readings, or for other ones.
+7. A damaged file is reported. It never passes for fewer readings, or for other ones. Files that were swapped by hand needn't be noticed.
+8. A backup that succeeds passes verify and has, once each, every reading that was acknowledged before it began. No later backup, however it ends, loses or changes one.
+9. Repair never loses, doubles or changes a reading, including those that arrived after the backup. It touches no sound file, and never changes the backup.
 
 ## Other rules
+- A station's numbers never restart. A conflict's refused version is reported, and isn't kept.
 - A resend is a duplicate if its time and value mean the same, however they're spelled. One with another time is a conflict, even if that time is in another span.
 - A station's name is compared byte for byte, and has no commas, double quotes, spaces or control characters. A sequence number is from 0 to 2^64 - 1.
 - Times are kept to the nanosecond, in years 0 to 9999, and printed in UTC. Further digits are dropped, and a leap second counts as the next second.
@@ -33,10 +33,20 @@
 - Late readings for a span share one correction segment until the next seal, and then a new one is started.
 - A seal of several segments that's cut off may have sealed only some. One that meets a damaged open file seals the others, and exits with 3.
 - A sealed copy replaces its open file only if it has the same readings. If they differ, or a seal was cut off and the open file is now too damaged to compare, both are kept, and loads, seals and verify exit with 3 until the copy is moved out of sealed/.
-- If a killed seal left an open file after its commit, and the sealed file is now damaged, both are kept. Loads and seals exit with 3 until the store is restored, or one of the two is moved out.
+- If a killed seal left an open file after its commit, and the sealed file is now damaged, both are kept. Loads and seals exit with 3 until the store is repaired, or one of the two is moved out.
 - A folder with a file named head or seals, or with anything in open/ or sealed/, is taken for a store, so init won't start a new one there.
 - A copy of a store has to keep its empty folders. If open/ or sealed/ is missing, verify exits with 3, and a command that would write there exits with 2.
 - Readings at the same instant are printed by station and then by number.
 - A query has every reading that was acknowledged before it began, and may have some later ones. If it meets damage, it stops with 3 after printing the earlier spans.
 - Running init again with the same span does nothing, and with another span is refused.
 - If its output is a pipe that has been closed, as by `| head`, a load exits with 2 and any other command with 141.
+- A store's first backup writes a random id in its head, and holds up loads just for that. A version of the program from before backups drops the id when it changes the store, whose backups are then refused.
+- A backup counts as damage all that verify does, even a missing empty folder, and looks for it before it writes anything. A COPY that isn't STORE's backup is refused before any segment is read.
+- COPY counts as empty if it has only what a killed first backup leaves: empty open/ and sealed/, and an unfinished save of the head. Other people's files in an earlier backup are left alone.
+- A COPY with no readable head is damaged (3) if it has a segment's file, or a head beside open/ and sealed/. Otherwise it's other people's files (2).
+- A backup is also refused if it has a reading with other contents or in another segment than STORE has, or has sealed, or begun to seal, a segment that STORE hasn't sealed with the same readings.
+- A backup that's cut off leaves a sound store, which may have some of the new readings, and may list as open a segment that STORE has sealed.
+- A load, seal, repair or second backup that would write to COPY waits for a running backup. A load or seal that commits nothing leaves COPY a backup, and so does backing it up or repairing it.
+- Loads and seals wait while repair puts files back, and not while it looks for damage.
+- Repair takes a backup that's ahead of STORE, and adds no reading that STORE doesn't list. If STORE was put back by hand, an open segment that the backup has in other batches, or has sealed, may be left unrepaired.
+- Repair says on standard error why a segment is unrepaired, and what verify still finds. A segment's file in COPY that the system can't read counts as unsound. One in STORE stops repair with 2 until it's moved out.
