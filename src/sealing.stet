@@ -194,6 +194,6 @@ fn Store.commit_seals(edit self, copies: [Segment]) {
 
   ids = Set.of(copies.map(segment => segment.id))
   open = @catalog.open.filter(segment => not ids.has(segment.id))
-  save_head(@folder, Head { span: @catalog.span, open, seals_size: seals.end() })
+  save_head(@folder, @next_head(open, seals.end()))
   @refresh()
 }

@@ -3,9 +3,10 @@
 // The head says which files there are, and how many bytes of each count. A change first syncs its
 // bytes beyond those sizes, and is committed by replacing the head. So whatever a crash leaves half
 // written is outside the store, and there's no log to replay.
-part judging, sealing
+part judging, sealing, copying
 
 import bytes { Bytes }
+import file_trees
 import io
 import time { Timestamp }
 import ./catalog { Catalog, OnDisk, Segment, SegmentId, Span }
@@ -20,14 +21,27 @@ const head_name = "head"
 const seals_name = "seals"
 
 // Sealed segments are listed in the seals file, so that the head stays small as the store grows.
-data Head { span: Span, open: List<Segment> = [], seals_size: Size = 0 }
+data Head {
+  span: Span,
+  open: List<Segment> = [],
+  seals_size: Size = 0,
+  lineage: Lineage = Lineage {},
+}
+
 Head is Bytes { is_saved = true }
+
+// A store gets its id when it's first backed up. These are in the head so that they move with the
+// folder, and so that the very commit that changes a backup also stops it from being one.
+data Lineage { id: StoreId? = none, backup_of: StoreId? = none }
+data StoreId { random: List<u8> }
 
 pub type Store {
   path: Path,
   folder: io.Folder,
   pub readonly catalog: Catalog,
   seals_size: Size,
+  lineage: Lineage,
+  stays_backup: Bool = false,  // true only while a backup writes to it
   ledger: Ledger,
   inspector: Inspector,
 }
@@ -47,8 +61,12 @@ pub fn create(path: Path, span: Span) {
     return
   }
 
+  lay_out(folder, Head { span })
+}
+
+fn lay_out(folder: io.Folder, head: Head) {
   for state in State.all { folder.make_folders(state.name) }
-  save_head(folder, Head { span })
+  save_head(folder, head)
 }
 
 // A store that has lost its head is damaged, and mustn't be taken for a place to start a new one.
@@ -86,6 +104,7 @@ fn Store.of(path: Path, take folder: io.Folder) -> Store {
     folder,
     catalog,
     seals_size: head.seals_size,
+    lineage: head.lineage,
     ledger: Ledger(),
     inspector: Inspector(),
   }
@@ -108,6 +127,13 @@ fn Store.refresh(edit self) {
   @catalog.sealed.append(sealed_since)
   @catalog.open = head.open
   @seals_size = head.seals_size
+  @lineage = head.lineage
+}
+
+// Returns the head that commits a change.
+fn Store.next_head(self, open: [Segment], seals_size: Size) -> Head {
+  lineage = if @stays_backup { @lineage } else { Lineage { id: @lineage.id } }
+  Head { span: @catalog.span, open, seals_size, lineage }
 }
 
 // Returns true if the path still leads to the open folder, so that others will see what's written.
@@ -224,7 +250,7 @@ fn Store.commit(edit self, additions: [Addition]) {
     next.put_open(addition.segment)
   }
 
-  save_head(@folder, Head { span: @catalog.span, open: next.open, seals_size: @seals_size })
+  save_head(@folder, @next_head(next.open, @seals_size))
   @catalog.open = next.open
 }
 

@@ -257,3 +257,34 @@ test "a head with a right checksum that can't be decoded is damage" {
   open_store().folder.save("head", draft.bytes)
   expect Store.open_to_read("db") fails Damaged { file: "head", .. }
 }
+
+// Backups
+
+test "a backup is known by its store, wherever both have moved, and by no other" {
+  var store = open_store()
+  _ = Backup.open("copy", open_store())
+  _ = store.add([reading("KIL,1")])  // This run began before the store had an id.
+  _ = store.seal(reading("KIL,0", 23).time)
+
+  io.rename("db", "moved")
+  io.rename("copy", "moved_copy")
+  _ = Backup.open("moved_copy", Store.open_to_edit("moved"))
+
+  other = open_store()
+  if each(false, true) { _ = Backup.open("copy", other) }
+  expect other.check_place_for_backup(each("moved_copy", "moved", "db")) fails NotItsBackup {}
+}
+
+test "a backup stops being one at its first commit, and keeps its own backups" {
+  original = open_store()
+  _ = Backup.open("copy", original)
+  var heir = Store.open_to_edit("copy")
+  _ = Backup.open("second", heir)
+  _ = heir.seal(reading("KIL,0", 23).time)
+  original.check_place_for_backup("copy")
+  expect original.check_place_for_backup("second") fails NotItsBackup {}
+
+  _ = heir.add([reading("KIL,1")])
+  expect original.check_place_for_backup("copy") fails NotItsBackup {}
+  heir.check_place_for_backup("second")
+}

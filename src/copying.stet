@@ -1,0 +1,72 @@
+// Which folder is a backup of which store, and every write to a backup.
+part of store
+
+// A backup that's being updated. It's locked, so that nothing else changes it meanwhile.
+pub type Backup { pub readonly store: Store, lock: io.Lock }
+
+// The folder has other people's files, another store or another store's backup.
+pub data NotItsBackup {}
+
+// Opens the original's backup, or starts an empty one if the folder is absent or vacant.
+pub fn Backup.open(path: Path, original: Store) -> Backup {
+  io.make_folders(path)
+  folder = io.Folder.open_to_edit(path)
+  lock = folder.lock()
+  if is_vacant(folder) {
+    lineage = Lineage { backup_of: original.id_or_new() }
+    lay_out(folder, Head { span: original.catalog.span, lineage })
+  }
+
+  original.check_is_backup(folder)
+  var store = Store.of(path, folder)
+  store.stays_backup = true
+  Backup { store, lock }
+}
+
+// Fails if `Backup.open` would refuse the path, but changes nothing.
+pub fn Store.check_place_for_backup(self, path: Path) {
+  if not io.exists(path) { return }
+  folder = io.Folder.open_to_read(path)
+  if not is_vacant(folder) { @check_is_backup(folder) }
+}
+
+fn Store.check_is_backup(self, folder: io.Folder) {
+  head = read_head(folder) catch Damaged(damage) {
+    if looks_like_store(folder) { fail damage }
+    fail NotItsBackup {}
+  }
+
+  // The id is read again, since another backup may have drawn it after this store was opened.
+  origin = head.lineage.backup_of else fail NotItsBackup {}
+  if read_head(@folder).lineage.id != origin { fail NotItsBackup {} }
+}
+
+// Returns the store's id, which is durable by then.
+fn Store.id_or_new(self) -> StoreId {
+  _lock = @folder.lock()
+  @folder.sync()  // Whoever drew the id may have been killed before syncing the head's name.
+  var head = read_head(@folder)
+  if head.lineage.id is some(existing) { return existing }
+
+  id = StoreId { random: Random.bytes(16) }
+  head.lineage.id = id
+  save_head(@folder, head)
+  id
+}
+
+// Returns true if the folder has no more than `lay_out` leaves when it's cut off.
+fn is_vacant(folder: io.Folder) -> Bool {
+  folder.list_names().all(name => {
+    if State.from_name(name) is not none { return folder.list_names(name).is_empty() }
+    name.starts_with(".{head_name}.") and file_trees.is_unfinished(name)
+  })
+}
+
+// Tells a store whose head is damaged from other people's files that have a store's names.
+fn looks_like_store(folder: io.Folder) -> Bool {
+  present = State.all.filter(state => folder.exists(state.name))
+  (folder.exists(head_name) and present.size == State.all.size)
+    or present.any(
+      state => folder.list_names(state.name).any(name => catalog.is_segment_name(name))
+    )
+}
