@@ -1,4 +1,7 @@
 // Which folder is a backup of which store, and every write to a backup.
+//
+// A backup grows by the steps of a load and a seal, and no file is just copied in. So wherever it's
+// cut off, it's a sound store that can take over. The same readings seal to the same bytes.
 part of store
 
 // A backup that's being updated. It's locked, so that nothing else changes it meanwhile.
@@ -22,6 +25,16 @@ pub fn Backup.open(path: Path, original: Store) -> Backup {
   store.stays_backup = true
   Backup { store, lock }
 }
+
+// Commits each span's blocks, and then seals those of the open segments that are in `to_seal`.
+pub fn Backup.add(edit self, spans: Map<Timestamp, Blocks>, to_seal: Set<SegmentId>) {
+  @store.commit(filing.plan_blocks(@store.catalog, spans))
+  sealed = @store.seal_segments(@store.catalog.open.filter(segment => to_seal.has(segment.id)))
+  if sealed.damage.first() is some(damage) { fail damage }
+}
+
+// Finishes what an earlier backup left half done. This has to come before `add`.
+pub fn Backup.recover(edit self) { @store.recover() }
 
 // Fails if `Backup.open` would refuse the path, but changes nothing.
 pub fn Store.check_place_for_backup(self, path: Path) {

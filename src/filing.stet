@@ -39,6 +39,31 @@ fn Addition.new(catalog: Catalog, start: Timestamp, take readings: List<Reading>
   Addition { segment, readings, draft }
 }
 
+// Adds readings in blocks of their own.
+fn Addition.add(edit self, readings: [Reading]) {
+  more = segment_file.extend(edit @segment, :open, readings)
+  @draft.join(more)
+  @readings.extend(readings)
+}
+
+// Readings as a file's blocks divide them. The same blocks make the same bytes.
+pub type Blocks = List<List<Reading>>
+
+// Returns an addition for each span's blocks, which are listed by the span's start.
+pub fn plan_blocks(catalog: Catalog, spans: Map<Timestamp, Blocks>) -> List<Addition> {
+  claim result.all_distinct(addition => addition.segment.id.start)
+  claim every addition in result { addition.continues(catalog) }
+
+  var additions = List<Addition>()
+  for start, blocks in spans {
+    var addition = Addition(catalog, start, [])
+    for block in blocks { addition.add(block) }
+    additions.push(addition)
+  }
+
+  additions
+}
+
 // True if no identity is in two additions, or twice in one.
 pub spec fn have_no_repeats(additions: [Addition]) -> Bool {
   (every addition in additions { addition.readings.all_distinct(next => next.identity()) })

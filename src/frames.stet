@@ -48,6 +48,13 @@ pub fn Draft.add(edit self, payload: [u8]) {
   @bytes.extend(payload)
 }
 
+// Adds the frames of a draft that begins where this one ends.
+pub fn Draft.join(edit self, next: Draft) {
+  require next.name == @name and next.start == @end()
+
+  @bytes.extend(next.bytes)
+}
+
 // Reads the frames between two offsets. What follows them was never committed, and is ignored.
 pub type Reader {
   pub readonly file: io.File,

@@ -40,12 +40,16 @@ pub fn Store.seal(edit self, cutoff: Timestamp) -> Sealed {
 
   _lock = @folder.lock()
   @recover()
+  due = @catalog.open.filter(segment => catalog.has_ended(@catalog.span, segment.id.start, cutoff))
+  @seal_segments(due)
+}
 
+// Takes all three steps for each of these open segments. The caller has the lock.
+fn Store.seal_segments(edit self, due: [Segment]) -> Sealed {
   var segments = List<Segment>(), damage = List<Damaged>()
-  for segment in @catalog.open {
+  for segment in due {
     invariant every sealed in segments { has_sound_replacement(State.open.file_name(sealed.id)) }
 
-    if not catalog.has_ended(@catalog.span, segment.id.start, cutoff) { continue }
     draft = sealed_draft(@folder, segment) catch Damaged(found) {
       damage.push(found)
       continue

@@ -10,7 +10,7 @@ import file_trees
 import io
 import time { Timestamp }
 import ./catalog { Catalog, OnDisk, Segment, SegmentId, Span }
-import ./filing { Addition }
+import ./filing { Addition, Blocks }
 import ./frames { Damaged, Draft }
 import ./inspector { Inspector }
 import ./ledger { Judgment, Ledger, Verdict, Wanted }

@@ -288,3 +288,19 @@ test "a backup stops being one at its first commit, and keeps its own backups" {
   expect original.check_place_for_backup("copy") fails NotItsBackup {}
   heir.check_place_for_backup("second")
 }
+
+test "a backup that's given a store's blocks has its bytes, and is still its backup" {
+  is_sealed = each(false, true)
+  var store = open_store()
+  blocks: Blocks = [[reading("KIL,3"), reading("MLO,1")], [reading("KIL,1")]]
+  for block in blocks { _ = store.add(block) }
+  id = store.catalog.open[0].id
+  if is_sealed { _ = store.seal(reading("KIL,0", 23).time) }
+
+  var backup = Backup.open("copy", store)
+  backup.add(Map.of_pairs([(id.start, blocks)]), if is_sealed { Set.of([id]) } else { Set() })
+  name = if is_sealed { "sealed/{id}" } else { "open/{id}" }
+  expect backup.store.folder.read(name) == store.folder.read(name)
+  expect verify.verify(Store.open_to_read("copy")) == verify.Findings { readings: 3, problems: [] }
+  store.check_place_for_backup("copy")
+}
