@@ -4,31 +4,10 @@ import server/scenarios {
 }
 
 import system { FakeDisk }
-
-fn on_machine(scene: fn()) { scenarios.run(main, autostart: false, scene) }
-
-// Runs a command that has to succeed, and returns what it prints.
-fn output_of(arguments: Str, input: Str = "") -> Text {
-  result = run_command(arguments, input: input)
-  expect result.exit_code == 0
-  result.stdout
-}
-
-// Runs the scene with an empty store in db, whose spans are an hour long.
-fn with_store(scene: fn()) {
-  on_machine(() => {
-    _ = output_of("init db")
-    scene()
-  })
-}
-
-// A reading's line, such as line("KIL,1", "06:30").
-fn line(identity: Str, clock: Str, value: Int = 1) -> Text {
-  "{identity},2027-01-06T{clock}:00Z,{value}\n"
-}
-
-fn error(exit_code: Int, message: Str) -> CommandResult {
-  CommandResult { exit_code, stderr: "tremor: {message}\n" }
+import ./scenes {
+  Few, Harm, Sent, Station, all_files, all_lines, backlog, error, harm, line, model_query,
+  on_machine, open_lines, output_of, seal_all, sealed_line, store_files, time_at, with_busy_store,
+  with_store,
 }
 
 test "init fixes the span, and can be run again" with scenarios {
@@ -188,8 +167,6 @@ test "a reader that goes away ends a query with 141" with scenarios {
   })
 }
 
-const seal_all = "seal db --before 2028-01-01T00:00:00Z"
-
 test "late readings go to correction segments, and the partition stays as it was" with scenarios {
   with_store(() => {
     lines = List.filled_by(5, n => line("KIL,{n}", "06:{n}0"))
@@ -244,38 +221,6 @@ test "a store keeps to the span that it was given, before and after a seal" with
 }
 
 // Crashes and races
-
-// These are in the store at the start of each test below, and the first is sealed.
-const sealed_line = line("KIL,5", "06:50")
-const open_lines = line("KIL,3", "06:30") + line("KIL,8", "07:20")
-
-// A gap's reading, two resends, a reading for an open partition and one for a new partition.
-const backlog = line("KIL,1", "06:10")
-  + sealed_line
-  + line("KIL,8", "07:20")
-  + line("KIL,7", "07:10")
-  + line("KIL,9", "08:00")
-
-const all_lines = line("KIL,1", "06:10")
-  + line("KIL,3", "06:30")
-  + sealed_line
-  + line("KIL,7", "07:10")
-  + line("KIL,8", "07:20")
-  + line("KIL,9", "08:00")
-
-// The store has a sealed partition, its open correction segment, and an open partition.
-fn with_busy_store(scene: fn()) {
-  with_store(() => {
-    _ = output_of("load db", sealed_line)
-    _ = output_of(seal_all)
-    _ = output_of("load db", open_lines)
-    scenarios.write_file("backlog", backlog)
-    scenarios.write_file("rival", line("KIL,1", "09:00", 2) + line("KIL,7", "07:10"))
-    scene()
-  })
-}
-
-fn all_files() -> Map<Text, List<u8>> { scenarios.main_host().edit_disk(disk => copy disk.files) }
 
 fn sealed_files() -> Map<Text, List<u8>> {
   var files = all_files()
@@ -394,31 +339,6 @@ test "two commands at once act as if one ran after the other" with scenarios {
 }
 
 // Damage
-
-const store_files: List<Text> = [
-  "head",
-  "seals",
-  "sealed/2027-01-06T060000Z.partition",
-  "open/2027-01-06T060000Z.correction-1",
-  "open/2027-01-06T070000Z.partition",
-]
-
-type Harm = flip_first | flip_middle | flip_last | cut_short | empty | remove
-
-fn harm(name: Str, how: Harm) {
-  path = "db/{name}"
-  var contents = scenarios.read_file_bytes(path) else panic("the store has that file")
-  match how {
-    :flip_first => contents[0] ^= 1
-    :flip_middle => contents[contents.size / 2] ^= 1
-    :flip_last => contents[contents.size - 1] ^= 1
-    :cut_short => contents.truncate(contents.size - 1)
-    :empty => contents.clear()
-    :remove => return scenarios.remove_file(path)
-  }
-
-  scenarios.write_file(path, contents)
-}
 
 test "every command that needs a damaged file names it, and no resend is answered" with scenarios {
   name = each(store_files)
@@ -668,30 +588,9 @@ test "init doesn't start afresh in a store that has lost its head" with scenario
 
 // A model
 
-// There are few choices, so that identities and times often collide.
-table Station | label: Str {
-  kil         | "KIL"
-  mlo         | "MLO"
-}
-
-type Few = Int where 0 <= it <= 5
-data Sent { station: Station, sequence: Few, half_hour: Few, is_high: Bool }
 type Step = load(List<Sent>) | seal(before: Few) | query(from: Few, to: Few, station: Station?)
 type Steps = List<Step> where it.size <= 12
 type SpanMinutes = Int where 1 <= it <= 200
-
-fn time_at(half_hour: Int) -> Text { "2027-01-06T0{half_hour / 2}:{half_hour % 2 * 3}0:00Z" }
-
-fn Sent.identity(self) -> Text { "{@station.label},{@sequence}" }
-fn Sent.line(self) -> Text { "{@identity()},{time_at(@half_hour)},{Int(@is_high)}\n" }
-
-fn model_query(kept: [Sent], from: Int, to: Int) -> Text {
-  kept
-    .filter(sent => from <= sent.half_hour < to)
-    .sorted_by(sent => (sent.half_hour, sent.identity()))
-    .map(sent => sent.line())
-    .join("")
-}
 
 test "the store acts as a plain list that keeps each identity's first reading" (
   steps: Steps,
