@@ -40,7 +40,7 @@
 - A query has every reading that was acknowledged before it began, and may have some later ones. If it meets damage, it stops with 3 after printing the earlier spans.
 - Running init again with the same span does nothing, and with another span is refused.
 - If its output is a pipe that has been closed, as by `| head`, a load exits with 2 and any other command with 141.
-- A store's first backup writes a random id in its head, and holds up loads just for that. A version of the program from before backups drops the id when it changes the store, whose backups are then refused.
+- A store's first backup writes a random id in its head, and holds up loads just for that. A version of the program from before backups can't read a head that this one wrote, and exits with 3.
 - A backup counts as damage all that verify does, even a missing empty folder, and looks for it before it writes anything. A COPY that isn't STORE's backup is refused before any segment is read.
 - COPY counts as empty if it has only what a killed first backup leaves: empty open/ and sealed/, and an unfinished save of the head. Other people's files in an earlier backup are left alone.
 - A COPY with no readable head is damaged (3) if it has a segment's file, or a head beside open/ and sealed/. Otherwise it's other people's files (2).

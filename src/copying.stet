@@ -43,6 +43,13 @@ pub fn Store.check_place_for_backup(self, path: Path) {
   if not is_vacant(folder) { @check_is_backup(folder) }
 }
 
+// Catches up with what has been committed, and makes that durable. Otherwise a power cut could take
+// a killed load's readings back from the store, and leave them in its backup.
+pub fn Store.settle(edit self) {
+  @refresh()
+  @folder.sync()
+}
+
 fn Store.check_is_backup(self, folder: io.Folder) {
   head = read_head(folder) catch Damaged(damage) {
     if looks_like_store(folder) { fail damage }

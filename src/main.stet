@@ -3,13 +3,14 @@ import cli
 import io
 import system
 import time { Timestamp }
+import ./backup { Refusal }
 import ./catalog { Segment, Span }
 import ./frames { Damaged }
 import ./load
 import ./query
 import ./segment_file { Query, State, TimeRange }
-import ./store { Store, Unusable }
-import ./verify
+import ./store { NotItsBackup, Store, Unusable }
+import ./verify { Unsound }
 
 // No sealed file is ever rewritten. `save_new` fails if its file exists, and every other call that
 // changes a file is for the head, the list of seals or an open segment.
@@ -56,6 +57,7 @@ type Command =
   | query(store: cli.File, Filter)                // print readings in time order
   | status(store: cli.File)                       // list the partitions and correction segments
   | verify(store: cli.File)                       // read every file, and report any damage
+  | backup(store: cli.File, backup: cli.File)     // make or update a backup of the store
 
 data Init {
   span: WholeSeconds = 1h,  // the time that each partition covers
@@ -133,6 +135,10 @@ fn run(command: Command) -> Exit {
       if not findings.problems.is_empty() { return :damaged }
       io.with_stdout(print => print("ok: {findings.readings.with_noun("reading", "readings")}\n"))
     }
+    :backup(folder, backup_folder) => {
+      total = backup.back_up(folder.path(), backup_folder.path())
+      io.with_stdout(print => print("backed up {total.with_noun("reading", "readings")}\n"))
+    }
   }
 
   :done
@@ -152,6 +158,14 @@ fn main() -> u8 {
       Unusable(:no_store) => report(:failed, "that folder has no store. Create one with init")
       Unusable(:other_span(span)) =>
         report(:failed, "that store exists, with a span of {span_text(span)}")
+      Unsound(store) => {
+        for problem in store.problems { _ = report(:damaged, "{store.folder}: {problem}") }
+        :damaged
+      }
+      NotItsBackup(_) => report(:failed, "that folder isn't a backup of this store")
+      Refusal(:inside_store) => report(:failed, "a backup has to be outside its store")
+      Refusal(:ahead(id)) =>
+        report(:failed, "that backup's {id} is ahead of the store's, or differs")
     }
   }
 

@@ -1,4 +1,5 @@
 // Helpers for the tests that run the real main on a simulated machine.
+import io
 import server/scenarios { CommandResult, run_command }
 import ./main
 
@@ -109,3 +110,43 @@ pub fn model_query(kept: [Sent], from: Int, to: Int) -> Text {
     .map(sent => sent.line())
     .join("")
 }
+
+// Folders
+
+// Returns the folder's files, by their names within it.
+pub fn files_in(folder: Str) -> Map<Text, List<u8>> {
+  var files = Map<Text, List<u8>>()
+  for path, contents in all_files() {
+    if path.strip_prefix("{folder}/") is some(name) { files[name] = contents }
+  }
+
+  files
+}
+
+pub fn make_folder(name: Str) {
+  scenarios.write_file("{name}/.new", "")
+  scenarios.remove_file("{name}/.new")
+}
+
+pub fn remove_folder(name: Str) {
+  scenarios.main_host().edit_disk(disk => {
+    with Fs, Disk, FileInfo, FileControl = edit disk {
+      io.Folder.open_to_edit(".").remove_tree(name)
+    }
+  })
+}
+
+pub fn copy_by_hand(from: Str, to: Str) {
+  for name in ["open", "sealed"] { make_folder("{to}/{name}") }
+  for name, contents in files_in(from) { scenarios.write_file("{to}/{name}", contents) }
+}
+
+// Runs a command that mustn't change any file.
+pub fn run_without_change(arguments: Str) -> CommandResult {
+  files = all_files()
+  result = run_command(arguments)
+  expect all_files() == files
+  result
+}
+
+pub const not_its_backup = "that folder isn't a backup of this store"

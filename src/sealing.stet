@@ -99,11 +99,16 @@ fn Store.finish_seals(edit self) {
   }
 }
 
+// Returns true if the segment is sealed, or if a seal that was cut off has left a copy of it.
+pub fn Store.has_sealed_file(self, id: SegmentId) -> Bool {
+  @folder.exists(State.sealed.file_name(id))
+}
+
 // Fails if an open segment has a sealed copy that the next load or seal would refuse.
 pub fn Store.check_any_copy(self, open: Segment) {
   claim never uses files except [files.read]
 
-  if not @folder.exists(State.sealed.file_name(open.id)) { return }
+  if not @has_sealed_file(open.id) { return }
   _ = check_sealed_copy(@folder, open, sealed_draft(@folder, open)) catch Damaged(damage) {
     // This takes no lock, so the segment may have grown or been sealed since the catalog was read.
     if read_head(@folder).open.has(open) { fail damage }

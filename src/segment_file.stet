@@ -280,17 +280,21 @@ pub spec fn blocks_agree_with(disk: OnDisk) -> Bool {
   }
 }
 
-// Visits all the readings, and then fails unless they're the ones that the catalog describes.
-pub fn Source.check<E>(take self, visit: fn(Reading) fails E) {
+// Visits each block's readings, and then fails unless they're the ones that the catalog describes.
+pub fn Source.check<E>(take self, visit: fn([Reading]) fails E) {
   var found = Segment { id: @segment.id }
   while not @is_done() {
-    for reading in @read_block() {
-      found.record(reading)
-      visit(reading)
-    }
+    block = @read_block()
+    for reading in block { found.record(reading) }
+    visit(block)
   }
 
   if found.stations != @segment.stations { fail mismatch(@state, @segment.id) }
+}
+
+// Returns the committed bytes, without checking them.
+pub fn Source.bytes(self) -> List<u8> {
+  @reader.file.read_exact(0, @reader.end) else fail @reader.damaged("it's cut short")
 }
 
 pub fn mismatch(state: State, id: SegmentId) -> Damaged {

@@ -36,7 +36,7 @@ data Lineage { id: StoreId? = none, backup_of: StoreId? = none }
 data StoreId { random: List<u8> }
 
 pub type Store {
-  path: Path,
+  pub readonly path: Path,
   folder: io.Folder,
   pub readonly catalog: Catalog,
   seals_size: Size,

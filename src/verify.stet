@@ -30,16 +30,34 @@ pub fn verify(store: Store) -> Findings {
   Findings { readings, problems }
 }
 
+// What's wrong with one of a command's two stores.
+pub data Unsound { folder: Text, problems: List<Text> }
+
+// Runs the work, and blames the store at `path` for any damage that it meets.
+pub fn blaming<T: Owned, E>(path: Path, work: fn() -> T fails Damaged | E) -> T {
+  work() catch Damaged(damage) {
+    fail Unsound { folder: path.display(), problems: ["{damage}"] }
+  }
+}
+
+// Fails unless the store at `path` passes.
+pub fn check(path: Path) {
+  problems = blaming(path, () => verify(Store.open_to_read(path))).problems
+  if not problems.is_empty() { fail Unsound { folder: path.display(), problems } }
+}
+
 // Adds the sequence number of each of the file's readings to its station's list.
 fn check_file(store: Store, file: SegmentFile, edit numbers: Map<Text, List<u64>>) {
   id = file.segment.id
-  store.source(file).check(reading => {
-    if catalog.span_start(store.catalog.span, reading.time) != id.start {
-      fail Damaged { file: file.state.file_name(id), problem: "{reading} is outside its span" }
-    }
+  store.source(file).check(
+    block => for reading in block {
+      if catalog.span_start(store.catalog.span, reading.time) != id.start {
+        fail Damaged { file: file.state.file_name(id), problem: "{reading} is outside its span" }
+      }
 
-    numbers.get_or_insert(reading.station, []).push(reading.sequence)
-  })
+      numbers.get_or_insert(reading.station, []).push(reading.sequence)
+    }
+  )
 
   if file.state == :open { store.check_any_copy(file.segment) }
 }

@@ -1,0 +1,118 @@
+// The backup command: checks both stores, and then gives the backup the readings that it lacks. It
+// reads the original as a query does, with no lock.
+import io
+import time { Timestamp }
+import ./catalog { SegmentId }
+import ./filing { Blocks }
+import ./reading { Reading }
+import ./segment_file { Query, Source }
+import ./store { Backup, SegmentFile, Store }
+import ./verify { blaming }
+
+// Segments share a commit until they come to this many bytes.
+const batch_bytes = 8 << 20
+
+pub type Refusal = inside_store | ahead(SegmentId)
+
+// Returns how many readings the backup then has.
+pub fn back_up(from: Path, to: Path) -> Int {
+  var original = blaming(from, () => Store.open_to_edit(from))
+  if io.is_within(to, from) { fail Refusal.inside_store }
+  blaming(to, () => original.check_place_for_backup(to))
+  verify.check(from)
+
+  var backup = blaming(to, () => Backup.open(to, original))
+  verify.check(to)
+
+  // This comes after the backup is locked, so that no other run can have taken it further.
+  blaming(from, () => original.settle())
+  check_is_behind(backup.store, original)
+  blaming(to, () => catch_up(edit backup, original))
+  backup.store.files().sum(file => file.segment.count())
+}
+
+fn files_by_id(store: Store) -> Map<SegmentId, SegmentFile> {
+  Map.of(store.files(), file => (file.segment.id, file))
+}
+
+// Fails unless adding and sealing readings can make the backup just like the original. That's
+// always so unless a folder or a head has been copied by hand.
+fn check_is_behind(backup: Store, original: Store) {
+  originals = files_by_id(original)
+  for kept in backup.files() {
+    id = kept.segment.id
+    current = originals.get(id) else fail Refusal.ahead(id)
+    is_complete = current.state == :sealed and current.segment.count() == kept.segment.count()
+    if backup.has_sealed_file(id) and not is_complete { fail Refusal.ahead(id) }
+
+    // Comparing bytes is much quicker, and settles it unless the segment has been sealed since.
+    if bytes_of(original, current).starts_with(bytes_of(backup, kept)) { continue }
+    if not readings_of(original, current).has_all(readings_of(backup, kept)) {
+      fail Refusal.ahead(id)
+    }
+  }
+}
+
+fn bytes_of(store: Store, file: SegmentFile) -> List<u8> {
+  blaming(store.path, () => store.source(file).bytes())
+}
+
+fn readings_of(store: Store, file: SegmentFile) -> Set<Reading> {
+  blaming(store.path, () => Set.of(store.source(file).select(Query {})))
+}
+
+fn catch_up(edit backup: Backup, original: Store) {
+  backup.recover()
+  for batch in batches(outdated(backup.store, original)) {
+    var spans = Map<Timestamp, Blocks>(), to_seal = Set<SegmentId>()
+    open = Map.of(
+      backup.store.catalog.open,
+      segment => (segment.id, SegmentFile { state: :open, segment }),
+    )
+    for file in batch {
+      id = file.segment.id
+      kept = if open.get(id) is some(begun) { readings_of(backup.store, begun) } else { Set() }
+      blaming(original.path, () => {
+        source = original.source(file)
+        if source.state == :sealed { to_seal.add(id) }
+        spans[id.start] = blocks_without(source, kept)
+      })
+    }
+
+    backup.add(spans, to_seal)
+  }
+}
+
+// Returns the original's files that are new to the backup, or have grown or been sealed.
+fn outdated(backup: Store, original: Store) -> List<SegmentFile> {
+  from original
+
+  kept_files = files_by_id(backup)
+  original.files().filter(file => {
+    kept = kept_files.get(file.segment.id) else return true
+    kept.state != file.state or kept.segment.stations != file.segment.stations
+  })
+}
+
+// A span has one open segment at a time, so each correction is in a later batch than the segment
+// that it follows.
+fn batches(files: [SegmentFile], max_bytes: Int = batch_bytes) -> List<List<SegmentFile>> {
+  var all = List<List<SegmentFile>>(), size = 0, number: Size? = none
+  for file in files.sorted_by(file => file.segment.id.number) {
+    if number != file.segment.id.number or size >= max_bytes {
+      all.push([])
+      (size, number) = (0, file.segment.id.number)
+    }
+
+    all[all.size - 1].push(file)
+    size += file.segment.size
+  }
+
+  all
+}
+
+fn blocks_without(take source: Source, kept: Set<Reading>) -> Blocks {
+  var blocks: Blocks = []
+  source.check(block => blocks.push(block.filter(next => not kept.has(next))))
+  blocks
+}
