@@ -1,8 +1,9 @@
 import codec
-import server/scenarios { run_command }
+import server/scenarios { CommandResult, run_command }
 import ./scenes {
-  all_lines, files_in, line, make_folder, on_machine, output_of, remove_folder, run_without_change,
-  seal_all, sealed_line, with_busy_store, with_store,
+  Harm, all_lines, copy_by_hand, error, files_in, harm, line, make_folder, not_its_backup,
+  on_machine, open_lines, output_of, remove_folder, run_without_change, seal_all, sealed_line,
+  store_files, with_busy_store, with_store,
 }
 
 const back_up_db = "backup db copy"
@@ -58,5 +59,138 @@ test "a store from before there were backups is backed up" with scenarios {
     expect output_of(back_up_db) == "backed up 2 readings\n"
     expect output_of("query copy") == line("KIL,3", "06:30") + sealed_line
     expect_alike("db", "copy")
+  })
+}
+
+test "batches end at their size, and keep a correction apart from its partition" {
+  start = Timestamp.from_nanos(0)
+  segments =
+    [1, 0, 0, 0].map(number => catalog.Segment { id: SegmentId { start, number }, size: 5 })
+  files = segments.map(segment => SegmentFile { state: :sealed, segment })
+  expect batches(files, max_bytes: 10).map(batch => batch.map(file => file.segment.id.number))
+    == [[0, 0], [0], [1]]
+}
+
+// Refusals
+
+test "the store itself and any folder inside it are refused" with scenarios {
+  with_busy_store(() => {
+    for place in ["db", "./db/", "db/open", "db/new", "db/new/deeper", "db/sealed/../new"] {
+      expect run_without_change("backup db {place}")
+        == error(2, "a backup has to be outside its store")
+    }
+  })
+}
+
+test "other people's files are refused, even under a store's names" with scenarios {
+  name = each("notes.txt", ".keep", ".head.bak", "head", "seals", "open/notes.txt", "old/copy")
+  with_busy_store(() => {
+    scenarios.write_file("copy/{name}", "mine")
+    expect run_without_change(back_up_db) == error(2, not_its_backup)
+    expect run_without_change("backup db copy/{name}").exit_code == 2
+    expect run_without_change("backup db .") == error(2, not_its_backup)
+  })
+}
+
+test "another store with the same readings is refused, and so is its backup" with scenarios {
+  with_store(() => {
+    _ = output_of("init twin")
+    if each(false, true) {
+      for folder in ["db", "twin"] { _ = output_of("load {folder}", sealed_line) }
+    }
+
+    expect run_without_change("backup db twin") == error(2, not_its_backup)
+    _ = output_of("backup twin twin_copy")
+    expect run_without_change("backup db twin_copy") == error(2, not_its_backup)
+    _ = output_of(back_up_db)
+    for folders in ["db twin", "db twin_copy", "copy db"] {
+      expect run_without_change("backup {folders}") == error(2, not_its_backup)
+    }
+  })
+}
+
+test "a backup is another store once a load or a seal changes it, and not before" with scenarios {
+  with_busy_store(() => {
+    _ = output_of(back_up_db)
+    expect output_of("load copy", sealed_line) == "KIL,5,duplicate\n"
+    expect output_of("seal copy --before 2000-01-01T00:00:00Z") == ""
+    _ = output_of(back_up_db)
+
+    change = each("load db backlog", seal_all)
+    _ = output_of(change)
+    _ = output_of(change.replace("db", "copy"))
+    expect_alike("db", "copy")
+    expect run_without_change(back_up_db) == error(2, not_its_backup)
+  })
+}
+
+// In place of KIL,3. All but the first leave the catalog's counts and ranges as they were.
+const other_histories: List<Text> = [
+  "",
+  line("KIL,2", "06:30"),
+  line("KIL,3", "06:31"),
+  line("KIL,3", "06:30", 2),
+]
+
+const is_ahead = "that backup's 2027-01-06T060000Z.partition is ahead of the store's, or differs"
+
+test "a backup with a reading that a hand-copied store lacks is refused" with scenarios {
+  with_store(() => {
+    _ = output_of(back_up_db)
+    copy_by_hand("db", "twin")
+    shared_lines = line("KIL,1", "06:10") + sealed_line
+    _ = output_of("load db", shared_lines + line("KIL,3", "06:30"))
+    if each(false, true) { _ = output_of(seal_all) }
+    _ = output_of(back_up_db)
+    expect run_without_change("backup twin copy") == error(2, is_ahead)
+
+    _ = output_of("load twin", shared_lines + each(other_histories))
+    if each(false, true) { _ = output_of(seal_all.replace("db", "twin")) }
+    expect run_without_change("backup twin copy") == error(2, is_ahead)
+  })
+}
+
+test "a store that was put back by hand and resent its readings keeps a backup that's still open"
+    with scenarios {
+  is_sealed = each(false, true)
+  with_store(() => {
+    _ = output_of(back_up_db)
+    copy_by_hand("db", "twin")
+    _ = output_of("load db", sealed_line)
+    if is_sealed { _ = output_of(seal_all) }
+    _ = output_of(back_up_db)
+
+    _ = output_of("load twin", open_lines + sealed_line)
+    if is_sealed {
+      expect run_without_change("backup twin copy") == error(2, is_ahead)
+    } else {
+      expect output_of("backup twin copy") == "backed up 3 readings\n"
+      expect_alike("twin", "copy")
+    }
+  })
+}
+
+// Damage
+
+test "damage to either folder is named, and nothing changes" with scenarios {
+  (folder, name, how) = (each("db", "copy"), each(store_files), each(Harm.all))
+  with_busy_store(() => {
+    _ = output_of(back_up_db)
+    _ = output_of("load db backlog")
+    harm(name, how, folder)
+    result = run_without_change(back_up_db)
+    expect result.exit_code == 3 and result.stdout == ""
+    expect result.stderr.starts_with("tremor: {folder}: {name} is damaged: ")
+  })
+}
+
+test "a damaged store gets no first backup, and each damaged file is named" with scenarios {
+  with_busy_store(() => {
+    names = store_files[2..]
+    for name in names { harm(name, :remove) }
+    expect run_without_change(back_up_db) == CommandResult {
+      exit_code: 3,
+      stderr: names.map(name => "tremor: db: {name} is damaged: it's missing\n").join(""),
+    }
   })
 }
