@@ -1,9 +1,9 @@
 import codec
-import server/scenarios { CommandResult, run_command }
+import server/scenarios { CommandResult, check_concurrent, run_command, start_command }
 import ./scenes {
-  Harm, all_lines, copy_by_hand, error, files_in, harm, line, make_folder, not_its_backup,
-  on_machine, open_lines, output_of, remove_folder, run_without_change, seal_all, sealed_line,
-  store_files, with_busy_store, with_store,
+  Harm, all_lines, busy_lines, copy_by_hand, error, files_in, harm, line, make_folder,
+  not_its_backup, on_machine, open_lines, output_of, remove_folder, run_without_change, seal_all,
+  sealed_line, store_files, with_busy_store, with_store,
 }
 
 const back_up_db = "backup db copy"
@@ -192,5 +192,103 @@ test "a damaged store gets no first backup, and each damaged file is named" with
       exit_code: 3,
       stderr: names.map(name => "tremor: db: {name} is damaged: it's missing\n").join(""),
     }
+  })
+}
+
+// Crashes and races
+
+// The backup has `busy_lines`. The store has since grown and sealed each segment, and begun
+// another.
+fn with_outdated_backup(scene: fn()) {
+  with_busy_store(() => {
+    for command in [back_up_db, "load db backlog", seal_all] { _ = output_of(command) }
+    _ = output_of("load db", line("MLO,1", "08:30"))
+    scene()
+  })
+}
+
+test "whatever fails, a first backup is finished by running it again" with scenarios {
+  with_busy_store(() => {
+    var exit_code = 0
+    simulate(() => { exit_code = run_command(back_up_db).exit_code })
+    if exit_code != 0 { expect output_of(back_up_db) == "backed up 3 readings\n" }
+    scenarios.power_loss()
+    expect_alike("db", "copy")
+    expect output_of("query copy") == busy_lines
+    _ = output_of(back_up_db)  // The store still knows its backup.
+  })
+}
+
+test "whatever fails, a backup keeps its readings, and is finished by running it again"
+    with scenarios {
+  with_outdated_backup(() => {
+    var exit_code = 0
+    simulate(() => { exit_code = run_command(back_up_db).exit_code })
+    found = output_of("query copy").lines()
+    expect found == output_of("query db").lines().filter(text => found.has(text))
+    for text in busy_lines.lines() { expect found.has(text) }
+
+    if exit_code != 0 { expect output_of(back_up_db) == "backed up 7 readings\n" }
+    scenarios.power_loss()
+    expect_alike("db", "copy")
+  })
+}
+
+test "a backup that failed at any point can take over" with scenarios {
+  with_outdated_backup(() => {
+    simulate(() => { _ = run_command(back_up_db) })
+    _ = output_of("verify copy")
+    everything = output_of("query db")
+    _ = output_of("load copy", everything)
+    _ = output_of(seal_all.replace("db", "copy"))
+    expect output_of("query copy") == everything
+  })
+}
+
+// The load may have replaced the head, and not synced its name.
+test "a power cut after a failed load doesn't leave a backup ahead of its store" with scenarios {
+  with_busy_store(() => {
+    _ = output_of(back_up_db)
+    simulate(() => { _ = run_command("load db backlog") })
+    _ = output_of(back_up_db)
+    scenarios.power_loss()
+    expect_alike("db", "copy")
+  })
+}
+
+test "a store whose seal failed at any point is backed up" with scenarios {
+  with_busy_store(() => {
+    simulate(() => { _ = run_command(seal_all) })
+    _ = output_of(back_up_db)
+    scenarios.power_loss()
+    expect_alike("db", "copy")
+  })
+}
+
+test "a backup and another command act as if one ran after the other" with scenarios {
+  other = each("load db backlog", seal_all, back_up_db, "backup db second")
+  (first, second) = each((back_up_db, other), (other, back_up_db))
+  with_busy_store(() => {
+    check_concurrent(first, second, reads: ["query db", "query copy", "verify copy", back_up_db])
+  })
+}
+
+test "a backup and a load that takes it over act as if one ran after the other" with scenarios {
+  (first, second) = each((back_up_db, "load copy rival"), ("load copy rival", back_up_db))
+  with_outdated_backup(() => check_concurrent(first, second, reads: ["query copy", "verify copy"]))
+}
+
+test "a load doesn't wait for a backup that's stuck on a sealed file" with scenarios {
+  folder = each("db", "copy")
+  with_outdated_backup(() => {
+    scenarios.set_disk_fault(:stalled("{folder}/sealed/2027-01-06T060000Z.partition"))
+    stuck = start_command(back_up_db)
+    expect stuck.wait_for_exit(1s) is none
+    expect output_of("load db", line("MLO,2", "09:00")) == "MLO,2,stored\n"
+    expect stuck.exit_code() is none
+
+    scenarios.set_disk_fault(:ok)
+    expect stuck.wait_for_exit(1s) == 0
+    expect_alike("db", "copy")
   })
 }

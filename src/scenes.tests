@@ -34,6 +34,7 @@ pub const seal_all = "seal db --before 2028-01-01T00:00:00Z"
 // These are in a busy store, and the first is sealed.
 pub const sealed_line = line("KIL,5", "06:50")
 pub const open_lines = line("KIL,3", "06:30") + line("KIL,8", "07:20")
+pub const busy_lines = line("KIL,3", "06:30") + sealed_line + line("KIL,8", "07:20")
 
 // A gap's reading, two resends, a reading for an open partition and one for a new partition.
 pub const backlog = line("KIL,1", "06:10")
