@@ -31,14 +31,10 @@ pub fn back_up(from: Path, to: Path) -> Int {
   backup.store.files().sum(file => file.segment.count())
 }
 
-fn files_by_id(store: Store) -> Map<SegmentId, SegmentFile> {
-  Map.of(store.files(), file => (file.segment.id, file))
-}
-
 // Fails unless adding and sealing readings can make the backup just like the original. That's
 // always so unless a folder or a head has been copied by hand.
 fn check_is_behind(backup: Store, original: Store) {
-  originals = files_by_id(original)
+  originals = original.files_by_id()
   for kept in backup.files() {
     id = kept.segment.id
     current = originals.get(id) else fail Refusal.ahead(id)
@@ -87,7 +83,7 @@ fn catch_up(edit backup: Backup, original: Store) {
 fn outdated(backup: Store, original: Store) -> List<SegmentFile> {
   from original
 
-  kept_files = files_by_id(backup)
+  kept_files = backup.files_by_id()
   original.files().filter(file => {
     kept = kept_files.get(file.segment.id) else return true
     kept.state != file.state or kept.segment.stations != file.segment.stations

@@ -43,6 +43,13 @@ pub fn Store.check_place_for_backup(self, path: Path) {
   if not is_vacant(folder) { @check_is_backup(folder) }
 }
 
+// Opens a backup of this store, in a way that can't change it.
+pub fn Store.open_backup_to_read(self, path: Path) -> Store {
+  folder = io.Folder.open_to_read(path)
+  @check_is_backup(folder)
+  Store.of(path, folder)
+}
+
 // Catches up with what has been committed, and makes that durable. Otherwise a power cut could take
 // a killed load's readings back from the store, and leave them in its backup.
 pub fn Store.settle(edit self) {

@@ -8,13 +8,13 @@ import ./catalog { Segment, Span }
 import ./frames { Damaged }
 import ./load
 import ./query
-import ./segment_file { Query, State, TimeRange }
+import ./segment_file { Query, TimeRange }
 import ./store { NotItsBackup, Store, Unusable }
-import ./verify { Unsound }
+import ./verify { Unsound, blaming }
 
-// No sealed file is ever rewritten. `save_new` fails if its file exists, and every other call that
-// changes a file is for the head, the list of seals or an open segment.
-claim before io.Folder.save(_, name, _, _, _) { name == "head" }
+// No sealed file is rewritten unless it was found damaged. `save_new` fails if its file exists, and
+// every other call that changes a file is for the head, the list of seals or an open segment.
+claim before io.Folder.save(_, name, _, _, _) { name == "head" or store.was_found_damaged(name) }
 
 claim before io.Folder.open_to_write(_, name, _, _, _) {
   name == "seals" or name.starts_with("open/")
@@ -58,6 +58,7 @@ type Command =
   | status(store: cli.File)                       // list the partitions and correction segments
   | verify(store: cli.File)                       // read every file, and report any damage
   | backup(store: cli.File, backup: cli.File)     // make or update a backup of the store
+  | repair(store: cli.File, backup: cli.File)     // put damaged files back from a backup
 
 data Init {
   span: WholeSeconds = 1h,  // the time that each partition covers
@@ -95,20 +96,38 @@ table Exit | code: u8 {
 
 fn seal(take store: Store, cutoff: Timestamp) -> Exit {
   sealed = store.seal(cutoff)
-  io.with_stdout(print => for segment in sealed.segments { print(describe(segment, :sealed)) })
+  io.with_stdout(print => for segment in sealed.segments { print(describe(segment, "sealed")) })
   for damage in sealed.damage { _ = report(:damaged, "{damage}") }
   if sealed.damage.is_empty() { :done } else { :damaged }
+}
+
+// Fails unless the store is then sound.
+fn repair(path: Path, backup_path: Path) {
+  var store = blaming(path, () => Store.open_to_edit(path))
+  spare = blaming(backup_path, () => store.open_backup_to_read(backup_path))
+  repairs = blaming(path, () => store.mend(spare))
+  io.with_stdout(
+    print => for done in repairs {
+      print(describe(done.segment, if done.obstacle is none { "repaired" } else { "unrepaired" }))
+    }
+  )
+
+  for done in repairs {
+    if done.obstacle is some(obstacle) { _ = report(:damaged, "{backup_path}: {obstacle}") }
+  }
+
+  verify.check(path)
 }
 
 fn status(store: Store) {
   io.with_stdout(print => {
     print("span {span_text(store.catalog.span)}\n")
-    for file in store.files() { print(describe(file.segment, file.state)) }
+    for file in store.files() { print(describe(file.segment, file.state.name)) }
   })
 }
 
-fn describe(segment: Segment, state: State) -> Text {
-  "{segment.id} {state.name} {segment.count().with_noun("reading", "readings")}\n"
+fn describe(segment: Segment, state: Str) -> Text {
+  "{segment.id} {state} {segment.count().with_noun("reading", "readings")}\n"
 }
 
 fn span_text(span: Span) -> Text { time.format_duration(Duration.from_seconds(span)) }
@@ -139,6 +158,7 @@ fn run(command: Command) -> Exit {
       total = backup.back_up(folder.path(), backup_folder.path())
       io.with_stdout(print => print("backed up {total.with_noun("reading", "readings")}\n"))
     }
+    :repair(folder, backup_folder) => repair(folder.path(), backup_folder.path())
   }
 
   :done

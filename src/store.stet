@@ -3,7 +3,7 @@
 // The head says which files there are, and how many bytes of each count. A change first syncs its
 // bytes beyond those sizes, and is committed by replacing the head. So whatever a crash leaves half
 // written is outside the store, and there's no log to replay.
-part judging, sealing, copying
+part judging, sealing, copying, mending
 
 import bytes { Bytes }
 import file_trees
@@ -338,6 +338,10 @@ pub fn Store.files(self) -> List<SegmentFile> {
 
   files.sort_by(file => (file.segment.id.start, file.segment.id.number))
   files
+}
+
+pub fn Store.files_by_id(self) -> Map<SegmentId, SegmentFile> {
+  Map.of(@files(), file => (file.segment.id, file))
 }
 
 // Opens a segment's file. Readers take no lock, so that a slow one holds up no writer. If the
