@@ -1,8 +1,10 @@
-import server/scenarios { CommandResult, run_command }
+import server/scenarios {
+  CommandResult, becomes_true, check_concurrent, run_command, start_command,
+}
 import ./scenes {
-  Harm, all_files, all_lines, copy_by_hand, error, files_in, harm, line, make_folder,
-  not_its_backup, output_of, remove_folder, run_without_change, seal_all, sealed_line, store_files,
-  with_busy_store, with_store,
+  Few, Harm, Sent, all_files, all_lines, copy_by_hand, error, files_in, harm, line, make_folder,
+  model_query, not_its_backup, output_of, remove_folder, run_without_change, seal_all, sealed_line,
+  store_files, time_at, with_busy_store, with_store,
 }
 
 const repair_db = "repair db copy"
@@ -144,5 +146,139 @@ test "a sealed copy that the head doesn't list is named, and left" with scenario
     scenarios.write_file("db/{name}", "junk")
     expect run_without_change(repair_db)
       == error(3, "db: {name} is damaged: it isn't a copy of its open file")
+  })
+}
+
+// Crashes and races
+
+test "whatever fails, a file is as it was or whole, and a second repair finishes" with scenarios {
+  with_backup(() => {
+    _ = output_of("load db", line("KIL,9", "08:00"))
+    sound = all_files()
+    harm(store_files[2], :flip_last)
+    harm(store_files[3], :remove)
+    damaged = all_files()
+
+    var exit_code = 0
+    simulate(() => { exit_code = run_command(repair_db).exit_code })
+    for path, contents in sound {
+      now = scenarios.read_file_bytes(path)
+      expect now == contents or now == damaged.get(path)
+    }
+
+    if exit_code != 0 { _ = output_of(repair_db) }
+    scenarios.power_loss()
+    for path, contents in sound { expect scenarios.read_file_bytes(path) == contents }
+  })
+}
+
+test "a store whose seal failed at any point is repaired" with scenarios {
+  partition = "2027-01-06T070000Z.partition"
+  with_backup(() => {
+    simulate(() => { _ = run_command(seal_all) })
+    state = if output_of("status db").contains("{partition} open") { "open" } else { "sealed" }
+    harm("{state}/{partition}", :flip_last)
+    expect output_of(repair_db) == "{partition} repaired 1 reading\n"
+    _ = output_of("load db backlog")
+    expect output_of("query db") == all_lines
+  })
+}
+
+test "a repair and another command act as if one ran after the other" with scenarios {
+  other = each("load db backlog", seal_all, repair_db, "backup db copy")
+  (first, second) = each((repair_db, other), (other, repair_db))
+  with_backup(() => {
+    harm("open/2027-01-06T070000Z.partition", :flip_last)
+    check_concurrent(first, second, reads: ["query db", "status db", "query copy"])
+  })
+}
+
+test "a load that keeps running loses nothing to a repair" with scenarios {
+  partition = "2027-01-06T070000Z.partition"
+  is_repair_first = each(false, true)
+  with_backup(() => {
+    live = start_command("load db")
+    live.type_text(line("KIL,8", "07:20"))
+    expect becomes_true(1s, () => live.stdout() == "KIL,8,duplicate\n")
+    harm("open/{partition}", :flip_first)  // The load trusts these bytes for a minute.
+    if is_repair_first {
+      expect output_of(repair_db) == "{partition} repaired 1 reading\n"
+    }
+
+    live.type_text(line("KIL,7", "07:10"))
+    expect becomes_true(1s, () => live.stdout().ends_with("KIL,7,stored\n"))
+    if not is_repair_first {
+      expect run_without_change(repair_db).stdout == "{partition} unrepaired 2 readings\n"
+      harm("open/{partition}", :flip_first)  // This undoes the damage.
+    }
+
+    expect output_of("query db --from 2027-01-06T07:00:00Z")
+      == line("KIL,7", "07:10") + line("KIL,8", "07:20")
+  })
+}
+
+// A model
+
+// `ruin` harms the segments at these places in the store's status, and then repairs the store.
+type Step = load(List<Sent>) | seal(before: Few) | back_up | ruin(List<Few>, Harm)
+type Steps = List<Step> where it.size <= 16
+
+data Listed { id: Text, state: Text, count: Text }
+
+fn listing(folder: Str) -> List<Listed> {
+  output_of("status {folder}").lines()[1..].map(text => {
+    words = text.words().list()
+    Listed { id: words[0], state: words[1], count: words[2..].join(" ") }
+  })
+}
+
+fn ruin_and_repair(places: [Few], how: Harm) {
+  sound = all_files()
+  spares = listing("copy")
+  var lines = "", left = Map<Text, List<u8>?>()
+  for at, file in listing("db") {
+    if not places.any(place => place == at) { continue }
+    path = "db/{file.state}/{file.id}"
+    harm("{file.state}/{file.id}", how)
+    is_backed_up = spares.any(spare => spare.id == file.id and spare.count == file.count)
+    if not is_backed_up { left[path] = scenarios.read_file_bytes(path) }
+    lines.add("{file.id} {if is_backed_up { "repaired" } else { "unrepaired" }} {file.count}\n")
+  }
+
+  result = run_command(repair_db)
+  expect result.stdout == lines and result.exit_code == if left.is_empty() { 0 } else { 3 }
+  for path, contents in left {
+    expect scenarios.read_file_bytes(path) == contents
+    scenarios.write_file(path, sound[path])
+  }
+
+  expect all_files() == sound
+}
+
+test "backups have a plain list's readings, and repair just the segments that haven't grown" (
+  steps: Steps,
+) with scenarios {
+  with_store(() => {
+    var kept = List<Sent>()
+    start: List<Step> = [:back_up]
+    ending: List<Step> = [:ruin([0, 1, 2, 3, 4, 5], :remove), :back_up]
+    for step in start + steps + ending {
+      match step {
+        :load(batch) => {
+          _ = run_command("load db", input: batch.map(sent => sent.line()).join(""))
+          for sent in batch {
+            if not kept.any(other => other.identity() == sent.identity()) { kept.push(sent) }
+          }
+        }
+        :seal(before) => { _ = output_of("seal db --before {time_at(before)}") }
+        :back_up => {
+          expect output_of("backup db copy").starts_with("backed up {kept.size} reading")
+          expect output_of("query copy") == model_query(kept, 0, 6)
+          expect listing("copy") == listing("db")
+          _ = output_of("verify copy")
+        }
+        :ruin(places, how) => ruin_and_repair(places, how)
+      }
+    }
   })
 }

@@ -1,4 +1,5 @@
 import system { FakeDisk }
+import ./backup
 import ./verify
 
 with Fs, Disk, FileInfo, FileControl = FakeDisk.new()
@@ -297,10 +298,24 @@ test "a backup that's given a store's blocks has its bytes, and is still its bac
   id = store.catalog.open[0].id
   if is_sealed { _ = store.seal(reading("KIL,0", 23).time) }
 
-  var backup = Backup.open("copy", store)
-  backup.add(Map.of_pairs([(id.start, blocks)]), if is_sealed { Set.of([id]) } else { Set() })
+  var spare = Backup.open("copy", store)
+  spare.add(Map.of_pairs([(id.start, blocks)]), if is_sealed { Set.of([id]) } else { Set() })
   name = if is_sealed { "sealed/{id}" } else { "open/{id}" }
-  expect backup.store.folder.read(name) == store.folder.read(name)
+  expect spare.store.folder.read(name) == store.folder.read(name)
   expect verify.verify(Store.open_to_read("copy")) == verify.Findings { readings: 3, problems: [] }
   store.check_place_for_backup("copy")
+}
+
+test "repair leaves a damaged segment that has grown since it began" {
+  var store = open_store()
+  _ = store.add([reading("KIL,1")])
+  _ = backup.back_up("db", "copy")
+  var mender = open_store()
+  _ = store.add([reading("KIL,2")])
+  name = "open/2027-01-06T060000Z.partition"
+  store.folder.save(name, "junk")
+
+  repairs = mender.mend(mender.open_backup_to_read("copy"))
+  expect repairs.map(done => (done.segment.count(), done.obstacle is none)) == [(2, false)]
+  expect store.folder.read_text(name) == "junk"
 }
