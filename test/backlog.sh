@@ -1,6 +1,7 @@
 #!/bin/sh
 # Three days of readings from four stations, a million in all. One station's come late and shuffled,
-# after the partitions are sealed, and then everything is resent.
+# after the partitions are sealed, and then everything is resent. It's backed up along the way, and
+# at the end both folders are moved, and every segment is lost and repaired.
 set -eu
 
 awk 'BEGIN {
@@ -24,6 +25,8 @@ test "$(wc -l < sealed)" -eq 72
 cksum db/sealed/*.partition > checksums
 
 expect_load late stored
+test "$("$PROGRAM" backup db copy)" = 'backed up 1,036,800 readings'
+ls -i copy/sealed/*.partition > inodes
 "$PROGRAM" query db | cmp - all
 "$PROGRAM" seal db --before 2028-01-01T00:00:00Z > sealed
 test "$(grep -c correction-1 sealed)" -eq 72
@@ -32,3 +35,23 @@ expect_load all duplicate
 "$PROGRAM" query db | cmp - all
 cksum db/sealed/*.partition | cmp - checksums
 test "$("$PROGRAM" verify db)" = 'ok: 1,036,800 readings'
+
+"$PROGRAM" backup db copy
+ls -i copy/sealed/*.partition | cmp - inodes
+"$PROGRAM" query copy | cmp - all
+
+mv db moved
+mv copy moved_copy
+mv moved/sealed lost
+test "$("$PROGRAM" repair moved moved_copy | grep -c ' repaired ')" -eq 144
+diff -r lost moved/sealed
+
+# A link doesn't hide that a folder is inside the store.
+ln -s moved link
+ln -s moved/new dangling
+for inside in link link/new dangling; do
+  code=0
+  "$PROGRAM" backup moved "$inside" || code=$?
+  test "$code" -eq 2
+  test ! -e moved/new
+done

@@ -4,7 +4,8 @@ set -eu
 
 echo KIL,1,2027-01-05T06:10:00Z,0.25 > in
 "$PROGRAM" init db
-for command in 'load db in' 'seal db --before 2028-01-01T00:00:00Z' 'query db' 'status db' 'verify db'
+for command in 'load db in' 'seal db --before 2028-01-01T00:00:00Z' 'query db' 'status db' \
+  'verify db' 'backup db copy'
 do
   code=0
   "$PROGRAM" $command > /dev/full 2> errors || code=$?

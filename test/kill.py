@@ -1,5 +1,5 @@
 #!/usr/bin/env python3
-"""Runs two loads and a seal at once on the built program, and kills them at random moments."""
+"""Runs two loads, a seal and a backup at once on the built program, and kills them at random."""
 import glob
 import os
 import random
@@ -8,6 +8,7 @@ import time
 
 PROGRAM = os.environ["PROGRAM"]
 SEAL = ["seal", "db", "--before", "2028-01-01T00:00:00Z"]
+BACKUP = ["backup", "db", "copy"]
 ALL_LINES = [
     f"ST{station},{s},2027-01-01T{s // 3600:02}:{s // 60 % 60:02}:{s % 60:02}Z,{s % 97}"
     for s in range(6 * 3600)
@@ -36,6 +37,7 @@ def run_and_kill(rng, delay):
         with open(f"{name}.out", "w") as file:
             command = [PROGRAM, "load", "db", f"{name}.in"]
             processes.append(subprocess.Popen(command, stdout=file, stderr=subprocess.DEVNULL))
+    backup = subprocess.Popen([PROGRAM, *BACKUP], stdout=subprocess.DEVNULL)
 
     time.sleep(delay)
     for process in processes:
@@ -43,20 +45,34 @@ def run_and_kill(rng, delay):
     codes = [process.wait() for process in processes]
     assert set(codes) <= {0, -9}, codes
 
+    time.sleep(2 * delay)  # A backup checks both stores before it writes.
+    backup.kill()
+    assert backup.wait() in (0, -9), backup.returncode
+
     answers = [line for name in "ab" for line in open(f"{name}.out").read().splitlines()]
     return {identity(a) for a in answers if a.endswith((",stored", ",duplicate"))}, codes.count(-9)
 
 
 def check_sealed_files(seen):
-    for path in {*seen, *glob.glob("db/sealed/*")}:
+    for path in {*seen, *glob.glob("*/sealed/*")}:
         with open(path, "rb") as file:
             contents = file.read()
         assert seen.setdefault(path, contents) == contents, f"{path} was rewritten"
 
 
+def check_backup(had, in_store):
+    """Returns the lines that the backup has now."""
+    output_of("verify", "copy")
+    has = set(output_of("query", "copy"))
+    assert had <= has <= in_store, "the backup lost or made up a reading"
+    return has
+
+
 def main():
     rng, acknowledged, sealed_files, longest_delay = random.Random(1), set(), {}, 0.02
     output_of("init", "db")
+    output_of(*BACKUP)
+    backed_up = set()
     for _ in range(60):
         answered, killed = run_and_kill(rng, rng.uniform(0, longest_delay))
         acknowledged |= answered
@@ -67,6 +83,7 @@ def main():
         present = set(found)
         assert found == [line for line in ALL_LINES if line in present], "doubled or misordered"
         assert acknowledged <= set(map(identity, found)), "an acknowledged reading was lost"
+        backed_up = check_backup(backed_up, present)
         check_sealed_files(sealed_files)
 
     assert acknowledged, "every load was killed before it answered"
@@ -74,6 +91,8 @@ def main():
     output_of(*SEAL)
     assert output_of("query", "db") == ALL_LINES
     assert output_of("verify", "db") == ["ok: 64,800 readings"]
+    assert output_of(*BACKUP) == ["backed up 64,800 readings"]
+    assert output_of("query", "copy") == ALL_LINES
     check_sealed_files(sealed_files)
 
 

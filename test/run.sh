@@ -13,6 +13,9 @@ tremor() { "$PROGRAM" "$@"; }
   tremor query db --from 2027-01-05T06:00:00Z --to 2027-01-05T07:00:00Z
   tremor status db
   tremor verify db
+  tremor backup db copy
+  rm db/sealed/2027-01-05T060000Z.partition
+  tremor repair db copy
 } > out 2>&1
 
 diff - out <<'END'
@@ -34,4 +37,6 @@ span 1h0m0s
 2027-01-05T060000Z.partition sealed 2 readings
 2027-01-05T060000Z.correction-1 open 1 reading
 ok: 3 readings
+backed up 3 readings
+2027-01-05T060000Z.partition repaired 2 readings
 END
