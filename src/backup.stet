@@ -16,6 +16,18 @@ pub type Refusal = inside_store | ahead(SegmentId)
 
 // Returns how many readings the backup then has.
 pub fn back_up(from: Path, to: Path) -> Int {
+  // No backup is begun inside the store or in a folder that's refused, and none is added to until
+  // both stores have passed verify and been compared.
+  claim before Backup.open(_, _) {
+    io.is_within returned false and Store.check_place_for_backup returned _
+  }
+
+  claim before catch_up(_, _) {
+    verify.check(from) returned _ and verify.check(to) returned _ and check_is_behind returned _
+  }
+
+  claim before Store.settle(_) { Backup.open returned _ }
+
   var original = blaming(from, () => Store.open_to_edit(from))
   if io.is_within(to, from) { fail Refusal.inside_store }
   blaming(to, () => original.check_place_for_backup(to))
@@ -108,7 +120,21 @@ fn batches(files: [SegmentFile], max_bytes: Int = batch_bytes) -> List<List<Segm
 }
 
 fn blocks_without(take source: Source, kept: Set<Reading>) -> Blocks {
+  // Nothing that the backup has is added again.
+  claim if succeeds {
+    every block in result {
+      every next in block { not kept.has(next) }
+    }
+  }
+
   var blocks: Blocks = []
-  source.check(block => blocks.push(block.filter(next => not kept.has(next))))
+  source.check(block => {
+    invariant every done in blocks {
+      every next in done { not kept.has(next) }
+    }
+
+    blocks.push(block.filter(next => not kept.has(next)))
+  })
+
   blocks
 }

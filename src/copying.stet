@@ -38,6 +38,8 @@ pub fn Backup.recover(edit self) { @store.recover() }
 
 // Fails if `Backup.open` would refuse the path, but changes nothing.
 pub fn Store.check_place_for_backup(self, path: Path) {
+  claim never uses files except [files.read]
+
   if not io.exists(path) { return }
   folder = io.Folder.open_to_read(path)
   if not is_vacant(folder) { @check_is_backup(folder) }
@@ -70,6 +72,16 @@ fn Store.check_is_backup(self, folder: io.Folder) {
 
 // Returns the store's id, which is durable by then.
 fn Store.id_or_new(self) -> StoreId {
+  // It changes nothing but a missing id, in a head that it read under the lock.
+  claim before read_head(_) { io.Folder.lock returned _ }
+  claim before save_head(_, saved) {
+    any read_head(_) returned found {
+      found.lineage.id is none
+        and saved.lineage.backup_of == found.lineage.backup_of
+        and identical(saved, Head { ..found, lineage: saved.lineage })
+    }
+  }
+
   _lock = @folder.lock()
   @folder.sync()  // Whoever drew the id may have been killed before syncing the head's name.
   var head = read_head(@folder)

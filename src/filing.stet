@@ -41,7 +41,11 @@ fn Addition.new(catalog: Catalog, start: Timestamp, take readings: List<Reading>
 
 // Adds readings in blocks of their own.
 fn Addition.add(edit self, readings: [Reading]) {
+  claim @segment.id == old @segment.id and @draft.start == old @draft.start
+  claim @readings == old @readings + readings
+
   more = segment_file.extend(edit @segment, :open, readings)
+  proof segment_file.holds_both(@draft.bytes, @readings, more.bytes, readings)
   @draft.join(more)
   @readings.extend(readings)
 }
@@ -56,6 +60,9 @@ pub fn plan_blocks(catalog: Catalog, spans: Map<Timestamp, Blocks>) -> List<Addi
 
   var additions = List<Addition>()
   for start, blocks in spans {
+    invariant every done in additions { not _rest.has(done.segment.id.start) }
+    invariant additions.all_distinct(done => done.segment.id.start)
+
     var addition = Addition(catalog, start, [])
     for block in blocks { addition.add(block) }
     additions.push(addition)

@@ -14,6 +14,19 @@ pub spec fn was_found_damaged(name: Str) -> Bool {
 
 // Returns a Repair for each damaged segment, in the order of `files`.
 pub fn Store.mend(edit self, backup: Store) -> List<Repair> {
+  // It only makes folders and replaces files that failed their check after it took the lock.
+  claim never uses files except [
+    files.read,
+    io.Folder.make_folders,
+    io.Folder.sync,
+    io.Folder.lock,
+    io.Folder.save,
+  ]
+  claim before io.Folder.save(_, name, _, _, _) { was_found_damaged(name) }
+  claim before io.Folder.save(folder, _, _, _, _) { folder.name == old @folder.name }
+  claim before is_sound(_, _, _) { Store.refresh returned _ }
+  claim before Store.refresh(_) { io.Folder.lock returned _ }
+
   var suspects = Set<SegmentId>()
   for file in @files() {
     @source(file).check(_ => {}) catch Damaged(_) { suspects.add(file.segment.id) }
@@ -58,9 +71,12 @@ Lacking is Shown {
 }
 
 fn replacement(file: SegmentFile, backup: Store, spares: Map<SegmentId, SegmentFile>) -> Draft {
+  claim if succeeds { result.name == file.state.file_name(file.segment.id) }
+
   id = file.segment.id
   spare = spares.get(id) else fail Lacking { id }
-  blocks = first_blocks(backup.source(spare), file.segment.count())
+  var blocks = first_blocks(backup.source(spare), file.segment.count())
+  if file.state == :sealed { blocks = [in_time_order(blocks)] }
   rebuild(file.segment, file.state, blocks) else fail Lacking { id }
 }
 
@@ -77,16 +93,39 @@ fn first_blocks(take source: Source, count: Int) -> Blocks {
   blocks
 }
 
+spec fn joined(blocks: [List<Reading>]) -> [Reading] { blocks.flat_map(block => block) }
+
 // Returns the file that these blocks make, unless the catalog lists something else.
-fn rebuild(listed: Segment, state: State, take blocks: Blocks) -> Draft? {
-  if state == :sealed {
-    var readings = List<Reading>()
-    for block in take blocks { readings.append(block) }
-    reading.sort_by_time(edit readings)
-    blocks = [readings]
+fn rebuild(listed: Segment, state: State, blocks: Blocks) -> Draft? {
+  claim if result is some(file) {
+    file.name == state.file_name(listed.id)
+      and file.bytes.size == listed.size
+      and segment_file.holds(file.bytes, joined(blocks))
   }
 
   var rebuilt = Segment { id: listed.id }, draft = Draft(state.file_name(listed.id))
-  for block in blocks { draft.join(segment_file.extend(edit rebuilt, state, block)) }
+  proof segment_file.holds_nothing()
+  for done, block in blocks {
+    invariant rebuilt.id == listed.id and draft.name == state.file_name(listed.id)
+    invariant draft.start == 0 and draft.bytes.size == rebuilt.size
+    invariant segment_file.holds(draft.bytes, joined(blocks[..done]))
+
+    more = segment_file.extend(edit rebuilt, state, block)
+    proof segment_file.holds_both(draft.bytes, joined(blocks[..done]), more.bytes, block)
+    prove joined(blocks[..done + 1]) == joined(blocks[..done]) + block
+    draft.join(more)
+  }
+
   if rebuilt == listed { draft } else { none }
+}
+
+// Returns the readings as a seal writes them.
+fn in_time_order(take blocks: Blocks) -> List<Reading> {
+  claim is_permutation(result, joined(old blocks))
+  claim every at in 1..result.size { result[at - 1].time <= result[at].time }
+
+  var readings = List<Reading>()
+  for block in take blocks { readings.append(block) }
+  reading.sort_by_time(edit readings)
+  readings
 }

@@ -46,6 +46,12 @@ pub fn Store.seal(edit self, cutoff: Timestamp) -> Sealed {
 
 // Takes all three steps for each of these open segments. The caller has the lock.
 fn Store.seal_segments(edit self, due: [Segment]) -> Sealed {
+  claim before Store.commit_seals(_, copies) {
+    every sealed in copies { is_copy_checked(sealed.id) }
+  }
+
+  claim before io.Folder.remove(_, _, _) { last Store.commit_seals returned _ }
+
   var segments = List<Segment>(), damage = List<Damaged>()
   for segment in due {
     invariant every sealed in segments { has_sound_replacement(State.open.file_name(sealed.id)) }

@@ -132,6 +132,10 @@ fn Store.refresh(edit self) {
 
 // Returns the head that commits a change.
 fn Store.next_head(self, open: [Segment], seals_size: Size) -> Head {
+  // A store never loses its backups, and a backup that a load or a seal changes is one no longer.
+  claim result.lineage.id == @lineage.id
+  claim result.lineage.backup_of == if @stays_backup { @lineage.backup_of } else { none }
+
   lineage = if @stays_backup { @lineage } else { Lineage { id: @lineage.id } }
   Head { span: @catalog.span, open, seals_size, lineage }
 }

@@ -1,5 +1,11 @@
 part of segment_file
 
+pub proof fn holds_nothing() {
+  claim holds([], [])
+
+  prove Layout { blocks: [] }.describes([], [])
+}
+
 // A file that's extended holds its old readings, and then the new ones.
 pub proof fn holds_both(file: [u8], readings: [Reading], added: [u8], new_readings: [Reading]) {
   require holds(file, readings), holds(added, new_readings)
