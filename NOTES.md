@@ -1,7 +1,6 @@
 # Notes
 
 ## Open questions
-- **Should repair replace a bad sealed copy that a killed seal left?** The head doesn't list it yet, and it may hold readings that no other file has. So repair leaves it, names it and exits with 3, and it has to be moved out by hand.
 - **Are two backups of one store backups of each other?** This assumes not, so one can't repair or update the other, and a backup that takes over needs new backups.
 
 ## Rules that must always hold
@@ -32,7 +31,7 @@
 - A span with no readings has no file and isn't sealed, so its first readings make a partition however late they are.
 - Late readings for a span share one correction segment until the next seal, and then a new one is started.
 - A seal of several segments that's cut off may have sealed only some. One that meets a damaged open file seals the others, and exits with 3.
-- A sealed copy replaces its open file only if it has the same readings. If they differ, or a seal was cut off and the open file is now too damaged to compare, both are kept, and loads, seals and verify exit with 3 until the copy is moved out of sealed/.
+- A sealed copy replaces its open file only if it has the same readings. If they differ, or a seal was cut off and the open file is now too damaged to compare, both are kept, and loads, seals and verify exit with 3 until the copy is moved out of sealed/ or the store is repaired. Repair counts damage to such a copy as its segment's, but never replaces one that reads back with as many readings or more.
 - If a killed seal left an open file after its commit, and the sealed file is now damaged, both are kept. Loads and seals exit with 3 until the store is repaired, or one of the two is moved out.
 - A folder with a file named head or seals, or with anything in open/ or sealed/, is taken for a store, so init won't start a new one there.
 - A copy of a store has to keep its empty folders. If open/ or sealed/ is missing, verify exits with 3, and a command that would write there exits with 2.

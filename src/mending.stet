@@ -7,9 +7,12 @@ pub data Repair { segment: Segment, obstacle: Text? }
 
 // True if the name is that of a segment's file which has failed its check.
 pub spec fn was_found_damaged(name: Str) -> Bool {
-  any is_sound(_, state, segment) returned answer {
+  (any is_sound(_, state, segment) returned answer {
     not answer and name == state.file_name(segment.id)
-  }
+  })
+    or any has_damaged_copy(_, open) returned answer {
+      answer and name == State.sealed.file_name(open.id)
+    }
 }
 
 // Returns a Repair for each damaged segment, in the order of `files`.
@@ -30,6 +33,9 @@ pub fn Store.mend(edit self, backup: Store) -> List<Repair> {
   var suspects = Set<SegmentId>()
   for file in @files() {
     @source(file).check(_ => {}) catch Damaged(_) { suspects.add(file.segment.id) }
+    if file.state == :open and has_damaged_copy(@folder, file.segment) {
+      suspects.add(file.segment.id)
+    }
   }
 
   for state in State.all {
@@ -45,14 +51,21 @@ pub fn Store.mend(edit self, backup: Store) -> List<Repair> {
   spares = backup.files_by_id()
   var repairs = List<Repair>()
   for file in @files() {
-    id = file.segment.id
-    if not suspects.has(id) or is_sound(@folder, file.state, file.segment) { continue }
+    if not suspects.has(file.segment.id) { continue }
+    is_damaged = not is_sound(@folder, file.state, file.segment)
+    is_copy_damaged = file.state == :open and has_damaged_copy(@folder, file.segment)
+    if not is_damaged and not is_copy_damaged { continue }
     draft = replacement(file, backup, spares) catch obstacle {
       repairs.push(Repair { segment: file.segment, obstacle: "{obstacle}" })
       continue
     }
 
-    @folder.save(draft.name, draft.bytes)
+    if is_damaged { @folder.save(draft.name, draft.bytes) }
+    if is_copy_damaged {
+      sealed = sealed_draft(@folder, file.segment)
+      @folder.save(sealed.name, sealed.bytes)
+    }
+
     repairs.push(Repair { segment: file.segment, obstacle: none })
   }
 
@@ -62,6 +75,16 @@ pub fn Store.mend(edit self, backup: Store) -> List<Repair> {
 fn is_sound(folder: io.Folder, state: State, segment: Segment) -> Bool {
   Source.open(folder, state, segment).check(_ => {}) catch Damaged(_) { return false }
   true
+}
+
+// Returns true if a seal that was cut off left a copy, which has since been damaged or cut short.
+// One that reads back with more readings or other ones isn't damaged, and mustn't be replaced.
+fn has_damaged_copy(folder: io.Folder, open: Segment) -> Bool {
+  name = State.sealed.file_name(open.id)
+  if not folder.exists(name) { return false }
+  copied = Segment { ..open, size: folder.open(name).size() }
+  found = Source.open(folder, :sealed, copied).select(Query {}) catch Damaged(_) { return true }
+  found.size < open.count()
 }
 
 data Lacking { id: SegmentId }

@@ -140,10 +140,30 @@ test "a backup that's ahead gives back only the readings that the store lists" w
   })
 }
 
-test "a sealed copy that the head doesn't list is named, and left" with scenarios {
+test "a damaged copy that a killed seal left is repaired, with or without its open file"
+    with scenarios {
+  partition = "2027-01-06T070000Z.partition"
+  how = each(Harm.all.filter(kind => kind != :remove))
   with_backup(() => {
-    name = "sealed/2027-01-06T070000Z.partition"
-    scenarios.write_file("db/{name}", "junk")
+    unsealed = all_files()
+    _ = output_of(seal_all)
+    for path, contents in unsealed { scenarios.write_file(path, contents) }
+    sound = all_files()
+
+    harm("sealed/{partition}", how)
+    if each(false, true) { harm("open/{partition}", how) }
+    expect output_of(repair_db) == "{partition} repaired 1 reading\n"
+    expect all_files() == sound
+  })
+}
+
+test "a sealed file that has more than an older head lists is named, and left" with scenarios {
+  name = "sealed/2027-01-06T070000Z.partition"
+  with_backup(() => {
+    older = all_files()
+    _ = output_of("load db", line("KIL,7", "07:10"))
+    _ = output_of(seal_all)
+    for path, contents in older { scenarios.write_file(path, contents) }
     expect run_without_change(repair_db)
       == error(3, "db: {name} is damaged: it isn't a copy of its open file")
   })
