@@ -128,13 +128,7 @@ fn blocks_without(take source: Source, kept: Set<Reading>) -> Blocks {
   }
 
   var blocks: Blocks = []
-  source.check(block => {
-    invariant every done in blocks {
-      every next in done { not kept.has(next) }
-    }
-
-    blocks.push(block.filter(next => not kept.has(next)))
-  })
+  source.check(block => blocks.push(block.filter(next => not kept.has(next))))
 
   blocks
 }

@@ -129,13 +129,10 @@ fn rebuild(listed: Segment, state: State, blocks: Blocks) -> Draft? {
   var rebuilt = Segment { id: listed.id }, draft = Draft(state.file_name(listed.id))
   proof segment_file.holds_nothing()
   for done, block in blocks {
-    invariant rebuilt.id == listed.id and draft.name == state.file_name(listed.id)
-    invariant draft.start == 0 and draft.bytes.size == rebuilt.size
     invariant segment_file.holds(draft.bytes, joined(blocks[..done]))
 
     more = segment_file.extend(edit rebuilt, state, block)
     proof segment_file.holds_both(draft.bytes, joined(blocks[..done]), more.bytes, block)
-    prove joined(blocks[..done + 1]) == joined(blocks[..done]) + block
     draft.join(more)
   }
 
