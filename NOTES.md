@@ -1,7 +1,7 @@
 # Notes
 
 ## Open questions
-- **Are two backups of one store backups of each other?** This assumes not, so one can't repair or update the other, and a backup that takes over needs new backups.
+- **Is it all right that a gap in the numbers ends a run?** The ticket for `--ranges` asks only for rising numbers, which would answer 1 and 3 with `KIL,1-3,stored`. The station would then clear 2, though it may be yet to come, malformed or in conflict. That breaks rules 1 and 4, so each number in a run has to be one more than the last, even if the store has those between. A station that skips numbers gets more lines.
 
 ## Rules that must always hold
 1. A reading that was acknowledged is never lost, whenever the process is killed or the power fails.
@@ -13,6 +13,8 @@
 7. A damaged file is reported. It never passes for fewer readings, or for other ones. Files that were swapped by hand needn't be noticed.
 8. A backup that succeeds passes verify and has, once each, every reading that was acknowledged before it began. No later backup, however it ends, loses or changes one.
 9. Repair never loses, doubles or changes a reading, including those that arrived after the backup. It touches no sound file, and never changes the backup.
+10. `--ranges` changes only standard output. What's stored, standard error and the exit code are the same, and without it each reading has a line of its own.
+11. A load never changes its FILE.
 
 ## Other rules
 - A station's numbers never restart. A conflict's refused version is reported, and isn't kept.
@@ -23,6 +25,7 @@
 - Input has no header line. Blank lines, spaces around a line, CR LF and byte-order marks before a line are ignored.
 - A malformed line is reported on standard error, and gets no answer on standard output. A last line with no newline counts as malformed, since its value may be cut short.
 - A load commits 4 MiB of input at a time, or what has arrived within 100 ms. One that fails or is killed keeps its earlier batches, and may have stored one that it didn't answer.
+- A load refuses with 2, before it reads a line, a FILE that is the store's head, an unfinished save of the head, its list of seals or a segment's file in open/, by any name or link. Any other file in the store's folder may be loaded. It doesn't notice output that the shell redirects to FILE.
 - A load stops with 3, and stores nothing of that batch, if a reading that it would acknowledge, new or resent, is in a span that has a damaged file, open or sealed. A load that keeps running notices a missing or shortened file at once, and may take a minute to notice other damage to bytes that it has already checked.
 - A load that's running stops with 3 if an older head is put back, as by a restore, unless other commands have since brought each segment back to the same counts and ranges of numbers, or beyond.
 - A load that's running stops with 3 at its next batch if its store's path no longer leads to the folder that it opened.
@@ -44,6 +47,7 @@
 - COPY counts as empty if it has only what a killed first backup leaves: empty open/ and sealed/, and an unfinished save of the head. Other people's files in an earlier backup are left alone.
 - A COPY with no readable head is damaged (3) if it has a segment's file, or a head beside open/ and sealed/. Otherwise it's other people's files (2).
 - A backup is also refused if it has a reading with other contents or in another segment than STORE has, or has sealed, or begun to seal, a segment that STORE hasn't sealed with the same readings.
+- Two backups of one store aren't backups of each other, so one can't repair or update the other.
 - A backup that's cut off leaves a sound store, which may have some of the new readings, and may list as open a segment that STORE has sealed.
 - A load, seal, repair or second backup that would write to COPY waits for a running backup. A load or seal that commits nothing leaves COPY a backup, and so does backing it up or repairing it.
 - Loads and seals wait while repair puts files back, and not while it looks for damage.
