@@ -1,7 +1,7 @@
 // The load command: stores its input a batch at a time, and answers each line.
 import io
 import tasks
-import ./ledger { Verdict }
+import ./answers
 import ./reading { Reading }
 import ./store { Store }
 
@@ -20,11 +20,11 @@ pub Tally is Shown {
 
 data Batch { readings: List<Reading> = [], line_numbers: List<Int> = [] }
 
-pub fn load(take store: Store, take input: io.Reader) -> Tally {
+pub fn load(take store: Store, take input: io.Reader, in_ranges: Bool) -> Tally {
   var tally = Tally {}, line_number = 0
   while next_lines(edit input) is some(lines) {
     batch = parse_batch(lines, edit line_number, edit tally)
-    if not batch.readings.is_empty() { store_and_answer(edit store, batch, edit tally) }
+    if not batch.readings.is_empty() { store_and_answer(edit store, batch, in_ranges, edit tally) }
   }
 
   // A sender that was cut off may have left 12 of 12.75. If that were stored, the true reading
@@ -81,30 +81,14 @@ fn refuse_line(line_number: Int, reason: Str, edit tally: Tally) {
   io.print_error("tremor: line {line_number}: {reason}")
 }
 
-// The verdict comes last on an answer's line, so a line that a kill cuts short acknowledges
-// nothing.
-spec fn answer_to(sent: Reading, verdict: Verdict) -> [u8] {
-  word = match verdict {
-    :stored => "stored"
-    :duplicate => "duplicate"
-    :conflict(_) => "conflict"
-  }
-
-  "{sent.station},{sent.sequence},".bytes + word.bytes + ['\n']
-}
-
-spec fn answers_to(batch: [Reading], verdicts: [Verdict]) -> [u8] {
-  range_list(0, min(batch.size, verdicts.size)).flat_map(at => answer_to(batch[at], verdicts[at]))
-}
-
-fn store_and_answer(edit store: Store, batch: Batch, edit tally: Tally) {
+fn store_and_answer(edit store: Store, batch: Batch, in_ranges: Bool, edit tally: Tally) {
   // Each reading is answered, in order, with its own verdict, and only once the batch is stored.
   claim if succeeds { io.write_stdout.calls.size == 1 }
   claim before io.write_stdout(printed) {
     any Store.add(_, sent) returned verdicts {
       sent == batch.readings
         and verdicts.size == sent.size
-        and printed == answers_to(sent, verdicts)
+        and answers.are_right(printed, sent, verdicts, in_ranges)
     }
   }
 
@@ -116,32 +100,21 @@ fn store_and_answer(edit store: Store, batch: Batch, edit tally: Tally) {
   }
 
   verdicts = store.add(batch.readings)
-  var answers = ""
   for at, verdict in verdicts {
-    invariant answers.bytes
-      == range_list(0, at).flat_map(i => answer_to(batch.readings[i], verdicts[i]))
     invariant tally.conflict
       == old tally.conflict + verdicts[..at].count(done => done is :conflict(_))
 
-    sent = batch.readings[at]
-    answers.add("{sent.station},{sent.sequence},")
     match verdict {
-      :stored => {
-        tally.stored += 1
-        answers.add("stored\n")
-      }
-      :duplicate => {
-        tally.duplicate += 1
-        answers.add("duplicate\n")
-      }
+      :stored => tally.stored += 1
+      :duplicate => tally.duplicate += 1
       :conflict(contents) => {
         tally.conflict += 1
-        answers.add("conflict\n")
+        sent = batch.readings[at]
         kept = Reading { ..sent, time: contents.time, value: contents.value }
         io.print_error("tremor: line {batch.line_numbers[at]}: refused {sent} and kept {kept}")
       }
     }
   }
 
-  io.write_stdout(answers)
+  io.write_stdout(answers.text(batch.readings, verdicts, in_ranges))
 }

@@ -51,17 +51,22 @@ claim before io.Folder.lock(_, _, is_shared) { not is_shared }
 
 // Stores ground tremor readings by time.
 type Command =
-  | init(store: cli.File, Init)                   // create a store in a folder
-  | load(store: cli.File, file: cli.FileOrDash?)  // store lines of STATION,SEQUENCE,TIME,VALUE
-  | seal(store: cli.File, Seal)                   // seal the files of spans that have ended
-  | query(store: cli.File, Filter)                // print readings in time order
-  | status(store: cli.File)                       // list the partitions and correction segments
-  | verify(store: cli.File)                       // read every file, and report any damage
-  | backup(store: cli.File, backup: cli.File)     // make or update a backup of the store
-  | repair(store: cli.File, backup: cli.File)     // put damaged files back from a backup
+  | init(store: cli.File, Init)  // create a store in a folder
+  // store lines of STATION,SEQUENCE,TIME,VALUE
+  | load(store: cli.File, file: cli.FileOrDash?, Load)
+  | seal(store: cli.File, Seal)                // seal the files of spans that have ended
+  | query(store: cli.File, Filter)             // print readings in time order
+  | status(store: cli.File)                    // list the partitions and correction segments
+  | verify(store: cli.File)                    // read every file, and report any damage
+  | backup(store: cli.File, backup: cli.File)  // make or update a backup of the store
+  | repair(store: cli.File, backup: cli.File)  // put damaged files back from a backup
 
 data Init {
   span: WholeSeconds = 1h,  // the time that each partition covers
+}
+
+data Load {
+  ranges: Bool,  // answer consecutive numbers in one line, as STATION,FIRST-LAST,ANSWER
 }
 
 data Seal {
@@ -81,6 +86,7 @@ type WholeSeconds = Duration
 Command is cli.Cli
 Init is cli.Cli { span as "--span DURATION" }
 
+Load is cli.Cli
 Seal is cli.Cli { before as "--before TIME" }
 
 Filter is cli.Cli {
@@ -135,8 +141,12 @@ fn span_text(span: Span) -> Text { time.format_duration(Duration.from_seconds(sp
 fn run(command: Command) -> Exit {
   match command {
     :init(folder, options) => store.create(folder.path(), options.span.seconds())
-    :load(folder, file) => {
-      tally = load.load(Store.open_to_edit(folder.path()), io.reader_or_stdin(file?.path()))
+    :load(folder, file, options) => {
+      tally = load.load(
+        Store.open_to_edit(folder.path()),
+        io.reader_or_stdin(file?.path()),
+        options.ranges,
+      )
       io.print_error("tremor: {tally}")
       if tally.conflict > 0 or tally.malformed > 0 { return :refused }
     }

@@ -1,5 +1,5 @@
 #!/bin/sh
-# Runs README.md's example on the built program, $PROGRAM, in an empty folder.
+# Runs README.md's examples on the built program, $PROGRAM, in an empty folder.
 set -eu
 
 tremor() { "$PROGRAM" "$@"; }
@@ -16,6 +16,8 @@ tremor() { "$PROGRAM" "$@"; }
   tremor backup db copy
   rm db/sealed/2027-01-05T060000Z.partition
   tremor repair db copy
+  printf 'UWE,%s,2027-01-05T08:00:00Z,0.5\n' 1 2 3 5 6 | tremor load db --ranges
+  printf 'UWE,%s,2027-01-05T08:00:00Z,0.5\n' 4 5 6 | tremor load db --ranges
 } > out 2>&1
 
 diff - out <<'END'
@@ -39,4 +41,10 @@ span 1h0m0s
 ok: 3 readings
 backed up 3 readings
 2027-01-05T060000Z.partition repaired 2 readings
+UWE,1-3,stored
+UWE,5-6,stored
+tremor: 5 stored, 0 duplicate, 0 in conflict, 0 malformed
+UWE,4,stored
+UWE,5-6,duplicate
+tremor: 1 stored, 2 duplicate, 0 in conflict, 0 malformed
 END
