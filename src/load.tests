@@ -1,6 +1,6 @@
 // These tests run loads by the real main, on a simulated machine.
 import server/scenarios { CommandResult, becomes_true, run_command, start_command }
-import ./scenes { line, output_of, with_store }
+import ./scenes { Station, files_in, line, output_of, with_store }
 
 // A line for each of these numbers, from the station KIL.
 fn numbered(numbers: [u64], value: Int = 1) -> Text {
@@ -82,5 +82,86 @@ test "a run isn't held back for readings that may follow" with scenarios {
     live.close_input()
     expect live.wait_for_exit(1s) == 0
     expect live.stdout() == "KIL,1-2,stored\nKIL,3-4,stored\n"
+  })
+}
+
+// A sender, which mostly counts upward so that there are runs.
+type Number = u64 where it <= 9
+type Length = u64 where 1 <= it <= 4
+type Noise = quiet | blank | garbled
+data Burst { station: Station, first: Number, length: Length, is_high: Bool, after: Noise }
+type Bursts = List<Burst> where it.size <= 8
+
+fn Burst.lines(self) -> Text {
+  var lines = ""
+  for number in @first..@first + @length {
+    lines.add(line("{@station.label},{number}", "0{number}:00", Int(@is_high)))
+  }
+
+  match @after {
+    :quiet => lines
+    :blank => lines + "\n"
+    :garbled => lines + "{@station.label},{@first + @length},#\n"
+  }
+}
+
+// Rewrites the answers that a load gives without --ranges.
+fn model_ranges(answers: Str) -> Text {
+  lines = answers.lines()
+  var shortened = "", at = 0
+  while at < lines.size {
+    [station, number, word] = lines[at].split(',').list() else panic("an answer has three fields")
+    first = number.to_int() else panic("an answer has a number")
+    var count = 1
+    while word != "conflict"
+        and lines.get(at + count) is some(next)
+        and next == "{station},{first + count},{word}" {
+      count += 1
+    }
+
+    numbers = if count == 1 { "{first}" } else { "{first}-{first + count - 1}" }
+    shortened.add("{station},{numbers},{word}\n")
+    at += count
+  }
+
+  shortened
+}
+
+test "--ranges shortens the answers as a plain model does, and changes nothing else" (
+  earlier: Bursts,
+  later: Bursts,
+) with scenarios {
+  with_store(() => {
+    _ = output_of("init twin")
+    for bursts in [earlier, later] {
+      input = bursts.map(burst => burst.lines()).join("")
+      plain = run_command("load twin", input: input)
+      expect run_command("load db --ranges", input: input)
+        == CommandResult { ..plain, stdout: model_ranges(plain.stdout) }
+      expect files_in("db") == files_in("twin")
+    }
+  })
+}
+
+test "whatever fails, a range is printed only if all its readings survive" with scenarios {
+  with_store(() => {
+    sent = numbered([1, 2, 3, 4])
+    var printed = ""
+    simulate(() => {
+      printed = run_command("load db --ranges", input: sent).stdout
+    })
+
+    scenarios.power_loss()
+
+    // A slow sender may end a batch anywhere, and a kill may cut the last line short.
+    var next = 1
+    for answer in printed.lines()[..printed.count("\n")] {
+      ["KIL", numbers, "stored"] = answer.split(',').list() else panic("each reading is new")
+      (first, last) = numbers.cut('-')
+      expect first == "{next}"
+      next = 1 + ((last else first).to_int() else panic("an answer has a number"))
+    }
+
+    expect output_of("query db").lines().first_items(next - 1) == sent.lines()[..next - 1]
   })
 }
