@@ -97,7 +97,7 @@ fn Store.id_or_new(self) -> StoreId {
 fn is_vacant(folder: io.Folder) -> Bool {
   folder.list_names().all(name => {
     if State.from_name(name) is not none { return folder.list_names(name).is_empty() }
-    name.starts_with(".{head_name}.") and file_trees.is_unfinished(name)
+    is_unfinished_head(name)
   })
 }
 

@@ -1,6 +1,10 @@
 // These tests run loads by the real main, on a simulated machine.
+import file_details
 import server/scenarios { CommandResult, becomes_true, run_command, start_command }
-import ./scenes { Station, files_in, line, output_of, with_store }
+import ./scenes {
+  Station, all_lines, backlog, error, files_in, line, output_of, run_without_change,
+  with_busy_store, with_store,
+}
 
 // A line for each of these numbers, from the station KIL.
 fn numbered(numbers: [u64], value: Int = 1) -> Text {
@@ -163,5 +167,65 @@ test "whatever fails, a range is printed only if all its readings survive" with 
     }
 
     expect output_of("query db").lines().first_items(next - 1) == sent.lines()[..next - 1]
+  })
+}
+
+// A load's FILE
+
+test "whatever fails, a load leaves its FILE as it was" with scenarios {
+  option = each("", " --ranges")
+  with_busy_store(() => {
+    contents = backlog + line("KIL,5", "06:50", 2) + "noise\nKIL,10,2027"
+    scenarios.write_file("in", contents)
+    simulate(() => { _ = run_command("load db in{option}") })
+    expect scenarios.read_file("in") == contents
+  })
+}
+
+const own_file = error(2, "that file is one of the store's own, so a load could change it")
+
+test "a load refuses a FILE that the store has committed and may write again" with scenarios {
+  name = each("head", "seals", "open/2027-01-06T070000Z.partition", "sealed/../head")
+  with_busy_store(() => { expect run_without_change("load db db/{name}") == own_file })
+}
+
+// The backlog would overwrite the first, and a load would remove the others as a crash's leftovers.
+test "a load refuses readings that were put under one of the store's names" with scenarios {
+  name = each(
+    "open/2027-01-06T080000Z.partition",
+    "open/2027-01-06T060000Z.partition",
+    ".head.0a8f12cc5f9a0c03.saving~",
+  )
+  with_busy_store(() => {
+    scenarios.write_file("db/{name}", backlog)
+    expect run_without_change("load db db/{name}") == own_file
+  })
+}
+
+test "a link doesn't hide that a FILE is the store's own" with scenarios {
+  is_hard = each(false, true)
+  with_busy_store(() => {
+    scenarios.main_host().edit_disk(disk => {
+      with Fs, Disk, FileInfo, FileControl = edit disk {
+        target: Path = "db/open/2027-01-06T070000Z.partition"
+        if is_hard {
+          file_details.make_hard_link(target, "in")
+        } else {
+          file_details.make_symlink(target, "in")
+        }
+      }
+    })
+
+    expect run_without_change("load db in") == own_file
+  })
+}
+
+test "any other FILE is loaded and left as it was, even in the store's folder" with scenarios {
+  path = each("head", "db/in.csv", "db/head.csv", "db/open/in.csv", "db/sealed/in.csv")
+  with_busy_store(() => {
+    scenarios.write_file(path, backlog)
+    _ = output_of("load db {path}")
+    expect output_of("query db") == all_lines
+    expect scenarios.read_file(path) == backlog
   })
 }

@@ -100,6 +100,18 @@ table Exit | code: u8 {
   damaged  | 3
 }
 
+fn run_load(folder: Path, file: Path?, options: Load) -> Exit {
+  store = Store.open_to_edit(folder)
+  input = io.reader_or_stdin(file)
+  if file is some(path) and store.load_may_change(path) {
+    return report(:failed, "that file is one of the store's own, so a load could change it")
+  }
+
+  tally = load.load(store, input, options.ranges)
+  io.print_error("tremor: {tally}")
+  if tally.conflict > 0 or tally.malformed > 0 { :refused } else { :done }
+}
+
 fn seal(take store: Store, cutoff: Timestamp) -> Exit {
   sealed = store.seal(cutoff)
   io.with_stdout(print => for segment in sealed.segments { print(describe(segment, "sealed")) })
@@ -141,15 +153,7 @@ fn span_text(span: Span) -> Text { time.format_duration(Duration.from_seconds(sp
 fn run(command: Command) -> Exit {
   match command {
     :init(folder, options) => store.create(folder.path(), options.span.seconds())
-    :load(folder, file, options) => {
-      tally = load.load(
-        Store.open_to_edit(folder.path()),
-        io.reader_or_stdin(file?.path()),
-        options.ranges,
-      )
-      io.print_error("tremor: {tally}")
-      if tally.conflict > 0 or tally.malformed > 0 { return :refused }
-    }
+    :load(folder, file, options) => return run_load(folder.path(), file?.path(), options)
     :seal(folder, options) => {
       return seal(Store.open_to_edit(folder.path()), options.before else Timestamp.of(Clock.now()))
     }

@@ -145,6 +145,24 @@ fn Store.is_in_place(self) -> Bool {
   io.stat(@path) is some(named) and @folder.stat() is some(held) and named.is_same_file(held)
 }
 
+// Returns true if the path leads to a file that a load may write, replace or remove. It goes by the
+// file's identity, since a link can give it any name.
+pub fn Store.load_may_change(self, path: Path) -> Bool {
+  claim never uses files except [files.read]
+
+  file = io.stat(path) else return false
+  at_top = @folder.list_names()
+    .filter(name => name == head_name or name == seals_name or is_unfinished_head(name))
+  in_open = @folder.list_names("open") catch io.Error { reason: :missing, .. } { [] }
+  segments = in_open.filter(name => catalog.is_segment_name(name)).map(name => "open/{name}")
+  (at_top + segments).any(name => @folder.stat(name) is some(own) and own.is_same_file(file))
+}
+
+// A crash can leave such a file, and the next save of the head removes it.
+fn is_unfinished_head(name: Str) -> Bool {
+  name.starts_with(".{head_name}.") and file_trees.is_unfinished(name)
+}
+
 // Stores the batch's new readings, all or none. When it returns, every verdict is durable.
 pub fn Store.add(edit self, batch: [Reading]) -> List<Verdict> {
   claim if succeeds { io.Folder.sync returned _ and append never failed }
