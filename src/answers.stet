@@ -32,6 +32,19 @@ spec fn are_longest(runs: [Run], batch: [Reading], verdicts: [Verdict]) -> Bool 
   }
 }
 
+// True if each number that a station would clear, on reading the run's line, is that of a reading
+// that it sent and that got that verdict.
+spec fn is_safe_to_clear(run: Run, batch: [Reading], verdicts: [Verdict]) -> Bool {
+  max(run.first, run.last) < min(batch.size, verdicts.size)
+    and every number in batch[run.first].sequence..=batch[run.last].sequence {
+      any at in run.first..=run.last {
+        batch[at].station == batch[run.first].station
+          and batch[at].sequence == number
+          and verdicts[at] == verdicts[run.first]
+      }
+    }
+}
+
 // A higher number isn't enough, since the station would clear those in the gap from its buffer.
 fn is_next(earlier: Reading, later: Reading) -> Bool {
   later.station == earlier.station and earlier.sequence.checked_add(1) == later.sequence
@@ -40,9 +53,29 @@ fn is_next(earlier: Reading, later: Reading) -> Bool {
 fn find_runs(batch: [Reading], verdicts: [Verdict], in_ranges: Bool) -> List<Run> {
   require verdicts.size == batch.size
   claim divides(result, batch.size)
+  claim if in_ranges {
+    are_longest(result, batch, verdicts)
+  } else {
+    every run in result { run.first == run.last }
+  }
+
+  claim every run in result { is_safe_to_clear(run, batch, verdicts) }
 
   var runs = List<Run>()
   for at, verdict in verdicts {
+    invariant divides(runs, at)
+    invariant if in_ranges {
+      are_longest(runs, batch, verdicts)
+    } else {
+      every run in runs { run.first == run.last }
+    }
+
+    invariant every run in runs { is_safe_to_clear(run, batch, verdicts) }
+    invariant every run in runs {
+      verdicts[run.last] == verdicts[run.first]
+        and batch[run.last].station == batch[run.first].station
+    }
+
     if in_ranges
         and at > 0
         and verdict is not :conflict(_)
@@ -86,6 +119,7 @@ pub spec fn are_right(
   any runs: List<Run> {
     divides(runs, batch.size)
       and printed == runs.flat_map(run => answer_to(run, batch, verdicts))
+      and (every run in runs { is_safe_to_clear(run, batch, verdicts) })
       and if in_ranges {
         are_longest(runs, batch, verdicts)
       } else {
@@ -100,7 +134,9 @@ pub fn text(batch: [Reading], verdicts: [Verdict], in_ranges: Bool) -> Text {
 
   runs = find_runs(batch, verdicts, in_ranges)
   var lines = ""
-  for run in runs {
+  for done, run in runs {
+    invariant lines.bytes == runs[..done].flat_map(earlier => answer_to(earlier, batch, verdicts))
+
     lines.add("{batch[run.first].station},{batch[run.first].sequence}")
     if run.last != run.first { lines.add("-{batch[run.last].sequence}") }
     match verdicts[run.first] {
