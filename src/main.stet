@@ -101,6 +101,34 @@ table Exit | code: u8 {
 }
 
 fn run_load(folder: Path, file: Path?, options: Load) -> Exit {
+  // FILE is never changed. The limits can't say so, since a backup edits its second operand. So a
+  // load writes only through the store's folder, and only to these names.
+  claim before io.Folder.open_to_edit(path) { path == folder }
+  claim before io.Folder.save(_, name, _, _, _) { name == "head" }
+  claim before io.Folder.open_to_write(_, name, _, _, _) {
+    name == "seals" or name.starts_with("open/")
+  }
+
+  claim before io.Folder.remove(_, name, _) { name.starts_with("open/") }
+  claim never uses files except [
+    files.read,
+    io.Folder.open_to_edit,
+    io.Folder.lock,
+    io.Folder.sync,
+    io.Folder.save,
+    io.Folder.remove,
+    io.Folder.open_to_write,
+    io.File.resize,
+    io.File.write_at,
+    io.File.sync,
+  ]
+
+  // And it writes nothing until FILE is found to be none of the store's own.
+  claim never uses files except [files.read, io.Folder.open_to_edit, Store.add]
+  claim before Store.add(_, _) {
+    if file is some(path) { Store.load_may_change(_, path) returned false }
+  }
+
   store = Store.open_to_edit(folder)
   input = io.reader_or_stdin(file)
   if file is some(path) and store.load_may_change(path) {
@@ -151,6 +179,15 @@ fn describe(segment: Segment, state: Str) -> Text {
 fn span_text(span: Span) -> Text { time.format_duration(Duration.from_seconds(span)) }
 
 fn run(command: Command) -> Exit {
+  // A load edits no folder but its STORE, and its FILE is the one that's checked.
+  claim before io.Folder.open_to_edit(path) {
+    if command is :load(first, _, _) { path == first.path() }
+  }
+
+  claim before run_load(folder, file, _) {
+    command is :load(first, second, _) and folder == first.path() and file == second?.path()
+  }
+
   match command {
     :init(folder, options) => store.create(folder.path(), options.span.seconds())
     :load(folder, file, options) => return run_load(folder.path(), file?.path(), options)
