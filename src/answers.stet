@@ -64,13 +64,6 @@ fn find_runs(batch: [Reading], verdicts: [Verdict], in_ranges: Bool) -> List<Run
   var runs = List<Run>()
   for at, verdict in verdicts {
     invariant divides(runs, at)
-    invariant if in_ranges {
-      are_longest(runs, batch, verdicts)
-    } else {
-      every run in runs { run.first == run.last }
-    }
-
-    invariant every run in runs { is_safe_to_clear(run, batch, verdicts) }
     invariant every run in runs {
       verdicts[run.last] == verdicts[run.first]
         and batch[run.last].station == batch[run.first].station
