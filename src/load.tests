@@ -1,8 +1,9 @@
 // These tests run loads by the real main, on a simulated machine.
 import file_details
+import sim
 import server/scenarios { CommandResult, becomes_true, run_command, start_command }
 import ./scenes {
-  Station, all_lines, backlog, error, files_in, line, output_of, run_without_change,
+  Station, all_lines, backlog, error, files_in, line, output_of, remove_folder, run_without_change,
   with_busy_store, with_store,
 }
 
@@ -227,5 +228,60 @@ test "any other FILE is loaded and left as it was, even in the store's folder" w
     _ = output_of("load db {path}")
     expect output_of("query db") == all_lines
     expect scenarios.read_file(path) == backlog
+  })
+}
+
+fn upload(station: Str, count: Size, value: Int = 1) -> Text {
+  List.filled_by(count, number => line("{station},{number}", "06:00", value)).join("")
+}
+
+// This takes several reads.
+const first_upload = upload("KIL", 450)
+
+table Overwrite | contents: Text {
+  same_size     | upload("UWE", 450)
+  longer        | upload("UWE", 500)
+  shorter       | upload("UWE", 300)
+  other_widths  | upload("KIL", 450, value: 100)
+  new_start     | upload("UWE", 200) + first_upload[upload("UWE", 200).size..]
+  new_end       | upload("KIL", 200) + upload("KIL", 450, 2)[upload("KIL", 200).size..]
+  cut_short     | upload("KIL", 300)
+  emptied       | ""
+  rewritten     | first_upload
+  added_to      | upload("KIL", 500)
+}
+
+// Returns what a new store says to input that holds still, and what it then has.
+fn plain_load(input: Str) -> (CommandResult, Text) {
+  _ = output_of("init twin")
+  outcome = (run_command("load twin", input: input), output_of("query twin"))
+  remove_folder("twin")
+  outcome
+}
+
+test "however and whenever FILE is overwritten, a load takes one version of it or stops"
+    with scenarios {
+  after = each(Overwrite.all).contents
+  operation = each(1..=30)
+  with_store(() => {
+    scenarios.write_file("in", first_upload)
+    (result, _) = sim.pause_at_file_operation(
+      operation,
+      1m,
+      () => run_command("load db in"),
+      _ => scenarios.write_file("in", after),
+    )
+
+    // A change that comes before the reading begins is loaded as far as the size that FILE had.
+    outcome = (result, output_of("query db"))
+    versions = [first_upload[..], after, after.first_bytes(first_upload.size)]
+    if result.exit_code == 2 and not after.starts_with(first_upload) {
+      expect outcome == (error(2, "the input changed while it was being loaded"), "")
+    } else {
+      expect versions.any(version => outcome == plain_load(version))
+    }
+
+    // By then it has read everything, so no moment was left out.
+    if operation == 30 { expect outcome == plain_load(first_upload) }
   })
 }
