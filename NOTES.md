@@ -15,6 +15,7 @@
 9. Repair never loses, doubles or changes a reading, including those that arrived after the backup. It touches no sound file, and never changes the backup.
 10. `--ranges` changes only standard output. What's stored, standard error and the exit code are the same, and without it each reading has a line of its own.
 11. A load never changes its FILE.
+12. Every stored reading was a whole line of some load's input. README.md lists the changes to an input that can't be noticed.
 
 ## Other rules
 - A station's numbers never restart. A conflict's refused version is reported, and isn't kept.
@@ -25,6 +26,7 @@
 - Input has no header line. Blank lines, spaces around a line, CR LF and byte-order marks before a line are ignored.
 - A malformed line is reported on standard error, and gets no answer on standard output. A last line with no newline counts as malformed, since its value may be cut short.
 - A load commits 4 MiB of input at a time, or what has arrived within 100 ms. One that fails or is killed keeps its earlier batches, and may have stored one that it didn't answer.
+- A load reads a file through before its first batch, so one that the system can't read to its end has nothing stored.
 - A load refuses with 2, before it reads a line, a FILE that is the store's head, an unfinished save of the head, its list of seals or a segment's file in open/, by any name or link. Any other file in the store's folder may be loaded. It doesn't notice output that the shell redirects to FILE.
 - A load stops with 3, and stores nothing of that batch, if a reading that it would acknowledge, new or resent, is in a span that has a damaged file, open or sealed. A load that keeps running notices a missing or shortened file at once, and may take a minute to notice other damage to bytes that it has already checked.
 - A load that's running stops with 3 if an older head is put back, as by a restore, unless other commands have since brought each segment back to the same counts and ranges of numbers, or beyond.

@@ -1,14 +1,9 @@
 // The load command: stores its input a batch at a time, and answers each line.
 import io
-import tasks
 import ./answers
+import ./input { Input }
 import ./reading { Reading }
 import ./store { Store }
-
-// A batch ends at this much input, or this long after its first line, so a slow sender is answered
-// promptly and a fast one shares each sync among many readings.
-const batch_bytes = 4 << 20
-const batch_wait = 100ms
 
 pub data Tally { stored: Int = 0, duplicate: Int = 0, conflict: Int = 0, malformed: Int = 0 }
 
@@ -20,46 +15,25 @@ pub Tally is Shown {
 
 data Batch { readings: List<Reading> = [], line_numbers: List<Int> = [] }
 
-pub fn load(take store: Store, take input: io.Reader, in_ranges: Bool) -> Tally {
+pub fn load(take store: Store, take input: Input, in_ranges: Bool) -> Tally {
   var tally = Tally {}, line_number = 0
-  while next_lines(edit input) is some(lines) {
+  rest = input.each_batch(lines => {
     batch = parse_batch(lines, edit line_number, edit tally)
     if not batch.readings.is_empty() { store_and_answer(edit store, batch, in_ranges, edit tally) }
-  }
+  })
 
   // A sender that was cut off may have left 12 of 12.75. If that were stored, the true reading
   // would be refused as a conflict.
-  if not input.buffered().trim().is_empty() {
+  if not rest.trim().is_empty() {
     refuse_line(line_number + 1, "the line has no newline, so it may be cut short", edit tally)
   }
 
   tally
 }
 
-// Returns the next whole lines without the last one's newline, or none at the end of the input.
-fn next_lines(edit input: io.Reader) -> List<u8>? {
-  var searched = 0
-  while not input.buffered()[searched..].has('\n') {
-    searched = input.buffered().size
-    if input.fill(searched + 1) == searched { return none }
-  }
-
-  _ = tasks.limit_waits(batch_wait, () => input.fill(batch_bytes)) catch io.Error {
-    reason: :busy | :canceled,
-    ..,
-  } {
-    0
-  }  // What has arrived is still buffered.
-
-  end = input.buffered().find_last('\n') else panic("a newline was buffered")
-  lines = copy input.buffered()[..end]
-  input.skip(end + 1)
-  lines
-}
-
 fn parse_batch(lines: [u8], edit line_number: Int, edit tally: Tally) -> Batch {
   var batch = Batch {}
-  for raw_line in lines.split('\n') {
+  for raw_line in lines[..lines.size - 1].split('\n') {
     line_number += 1
     var line = raw_line.trim()
     while line.strip_prefix("\u{feff}") is some(rest) { line = rest.trim() }

@@ -6,6 +6,7 @@ import time { Timestamp }
 import ./backup { Refusal }
 import ./catalog { Segment, Span }
 import ./frames { Damaged }
+import ./input { Input, InputChanged }
 import ./load
 import ./query
 import ./segment_file { Query, TimeRange }
@@ -130,7 +131,7 @@ fn run_load(folder: Path, file: Path?, options: Load) -> Exit {
   }
 
   store = Store.open_to_edit(folder)
-  input = io.reader_or_stdin(file)
+  input = Input.open(file)
   if file is some(path) and store.load_may_change(path) {
     return report(:failed, "that file is one of the store's own, so a load could change it")
   }
@@ -226,6 +227,7 @@ fn main() -> u8 {
     match failure {
       io.Error(e) => report(:failed, "{e}")
       Damaged(e) => report(:damaged, "{e}")
+      InputChanged(_) => report(:failed, "the input changed while it was being loaded")
       Unusable(:no_store) => report(:failed, "that folder has no store. Create one with init")
       Unusable(:other_span(span)) =>
         report(:failed, "that store exists, with a span of {span_text(span)}")
