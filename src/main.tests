@@ -1,13 +1,14 @@
 // These tests run the real main on a simulated machine.
 import server/scenarios {
-  CommandResult, becomes_true, check_all_or_nothing, check_concurrent, run_command, start_command,
+  CommandResult, HostProcess, becomes_true, check_all_or_nothing, check_concurrent, run_command,
+  start_command,
 }
 
 import system { FakeDisk }
 import ./scenes {
   Few, Harm, Sent, Station, all_files, all_lines, backlog, error, harm, line, model_query,
-  on_machine, open_lines, output_of, seal_all, sealed_line, store_files, time_at, with_busy_store,
-  with_store,
+  on_machine, open_lines, output_of, remove_folder, seal_all, sealed_line, store_files, time_at,
+  with_busy_store, with_store,
 }
 
 test "init fixes the span, and can be run again" with scenarios {
@@ -670,5 +671,46 @@ test "whichever older head is put back, no sealed reading is quietly left out or
     expect found.exit_code == if is_whole { 0 } else { 3 }
     expect run_command("verify db").exit_code == found.exit_code
     expect not run_command("load db", input: sealed).stdout.contains("stored")
+  })
+}
+
+// A store that's set up again
+
+// Starts a load that has opened the store, and then puts a new store in the same folder.
+fn load_across_init(span: Str) -> HostProcess {
+  waiting = start_command("load db")
+  expect waiting.wait_for_exit(1s) is none
+  for name in ["head", "seals", "open", "sealed"] { remove_folder("db/{name}") }
+  _ = output_of("init db --span {span}")
+  waiting
+}
+
+test "a waiting load stops if its store is set up again with another span" with scenarios {
+  with_store(() => {
+    waiting = load_across_init("24h")
+    _ = output_of("load db", line("KIL,1", "06:30"))
+    files = all_files()
+
+    waiting.type_text(line("UWE,1", "06:20", 2))
+    waiting.close_input()
+    expect waiting.wait_for_exit(1s) == 3
+    expect waiting.stdout() == "" and all_files() == files
+    expect output_of("query db --from 2027-01-06T06:00:00Z") == line("KIL,1", "06:30")
+  })
+}
+
+test "a waiting load stops if its store is set up again and has sealed as much" with scenarios {
+  with_store(() => {
+    _ = output_of("load db", line("KIL,1", "06:30"))
+    _ = output_of(seal_all)
+    waiting = load_across_init("1h")
+    _ = output_of("load db", line("UWE,1", "07:30"))
+    _ = output_of(seal_all)
+    files = all_files()
+
+    waiting.type_text(line("UWE,1", "07:30"))
+    waiting.close_input()
+    expect waiting.wait_for_exit(1s) == 3
+    expect waiting.stdout() == "" and all_files() == files
   })
 }

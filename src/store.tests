@@ -319,3 +319,11 @@ test "repair leaves a damaged segment that has grown since it began" {
   expect repairs.map(done => (done.segment.count(), done.obstacle is none)) == [(2, false)]
   expect store.folder.read_text(name) == "junk"
 }
+
+test "a backup isn't begun with the span of a store that has since been set up again" {
+  original = open_store()
+  io.remove("db/head")
+  create("db", 86_400)
+  expect Backup.open("copy", original) fails Damaged { file: "head", .. }
+  expect io.list_names("copy").is_empty()
+}
