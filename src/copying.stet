@@ -12,6 +12,8 @@ pub data NotItsBackup {}
 
 // Opens the original's backup, or starts an empty one if the folder is absent or vacant.
 pub fn Backup.open(path: Path, original: Store) -> Backup {
+  claim before save_head(_, saved) { keeps_span(saved) }
+
   io.make_folders(path)
   folder = io.Folder.open_to_edit(path)
   lock = folder.lock()

@@ -714,3 +714,43 @@ test "a waiting load stops if its store is set up again and has sealed as much" 
     expect waiting.stdout() == "" and all_files() == files
   })
 }
+
+table History  | sent: Text = ""        | is_sealed: Bool = false {
+  nothing
+  open_early   | line("KIL,1", "06:30")
+  open_late    | line("UWE,1", "07:30")
+  sealed_early | line("KIL,1", "06:30") | true
+  sealed_other | line("KIL,2", "06:30") | true
+  sealed_late  | line("UWE,1", "07:30") | true
+}
+
+fn History.play(self) {
+  _ = output_of("load db", @sent)
+  if @is_sealed { _ = output_of(seal_all) }
+}
+
+test "whatever store takes its place, a waiting load stops or stores by that one's span and lists"
+    with scenarios {
+  (earlier, later) = (each(History.all), each(History.all))
+  span = each("30m0s", "1h0m0s", "24h0m0s")
+  with_store(() => {
+    earlier.play()
+    waiting = load_across_init(span)
+    later.play()
+    files = all_files()
+
+    sent = line("KIL,1", "06:30") + line("KIL,2", "06:30") + line("UWE,1", "07:30")
+    waiting.type_text(sent)
+    waiting.close_input()
+    exit_code = waiting.wait_for_exit(1s)
+    if exit_code == 0 {
+      expect output_of("query db --from 2027-01-06T06:30:00Z") == sent
+      expect output_of("verify db") == "ok: 3 readings\n"
+    } else {
+      expect exit_code == 3 and waiting.stdout() == "" and all_files() == files
+      expect span != "1h0m0s" or earlier != :nothing
+    }
+
+    expect output_of("status db").lines()[0] == "span {span}"
+  })
+}

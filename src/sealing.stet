@@ -37,6 +37,7 @@ pub fn Store.seal(edit self, cutoff: Timestamp) -> Sealed {
 
   claim before io.Folder.remove(_, name, _) { has_sound_replacement(name) }
   claim before io.Folder.remove(_, _, _) { last Store.commit_seals returned _ }
+  claim before save_head(_, saved) { keeps_span(saved) }
 
   _lock = @folder.lock()
   @recover()

@@ -140,6 +140,11 @@ fn Store.next_head(self, open: [Segment], seals_size: Size) -> Head {
   Head { span: @catalog.span, open, seals_size, lineage }
 }
 
+// True if the head has the span that was found on the disk, so that saving it changes no span.
+spec fn keeps_span(saved: Head) -> Bool {
+  any read_head(_) returned found { found.span == saved.span }
+}
+
 // Returns true if the path still leads to the open folder, so that others will see what's written.
 fn Store.is_in_place(self) -> Bool {
   io.stat(@path) is some(named) and @folder.stat() is some(held) and named.is_same_file(held)
@@ -187,6 +192,8 @@ pub fn Store.add(edit self, batch: [Reading]) -> List<Verdict> {
   // It's judged under the lock, against what's committed by then.
   claim before Store.refresh(_) { io.Folder.lock returned _ }
   claim before Store.judge(_, _, _) { Store.refresh returned _ }
+
+  claim before save_head(_, saved) { keeps_span(saved) }
 
   // No reading is stored or called a duplicate until its span's files have been checked.
   claim before Store.commit(_, _) { Store.check_spans returned _ }
