@@ -16,6 +16,7 @@
 10. `--ranges` changes only standard output. What's stored, standard error and the exit code are the same, and without it each reading has a line of its own.
 11. A load never changes its FILE.
 12. Every stored reading was a whole line of some load's input. README.md lists the changes to an input that can't be noticed.
+13. A store's span never changes, and a query finds every acknowledged reading in its range.
 
 ## Other rules
 - A station's numbers never restart. A conflict's refused version is reported, and isn't kept.
@@ -30,7 +31,7 @@
 - A load refuses with 2, before it reads a line, a FILE that is the store's head, an unfinished save of the head, its list of seals or a segment's file in open/, by any name or link. Any other file in the store's folder may be loaded. It doesn't notice output that the shell redirects to FILE.
 - A load stops with 3, and stores nothing of that batch, if a reading that it would acknowledge, new or resent, is in a span that has a damaged file, open or sealed. A load that keeps running notices a missing or shortened file at once, and may take a minute to notice other damage to bytes that it has already checked.
 - A load that's running stops with 3 if an older head is put back, as by a restore, unless other commands have since brought each segment back to the same counts and ranges of numbers, or beyond.
-- A load that's running stops with 3 at its next batch if its store's path no longer leads to the folder that it opened.
+- A load that's running stops with 3 at its next batch if its store's path no longer leads to the folder that it opened, or if the folder now has a store with another span or another file as its list of seals. Any other store that's set up there is judged as an older head is, so a load that has seen only an empty store goes on in a new one with the same span.
 - Every command stops with 3 if sealed/ has a segment's file that the head doesn't list. Files with other names are ignored. If nothing has been sealed since an older head, a new command can't tell, and goes on from that head.
 - Spans are whole seconds, counted from the start of year 0, so one that divides a day lines up with midnight UTC.
 - A span with no readings has no file and isn't sealed, so its first readings make a partition however late they are.

@@ -86,7 +86,7 @@ fn Store.id_or_new(self) -> StoreId {
 
   _lock = @folder.lock()
   @folder.sync()  // Whoever drew the id may have been killed before syncing the head's name.
-  var head = read_head(@folder)
+  var head = @own_head()
   if head.lineage.id is some(existing) { return existing }
 
   id = StoreId { random: Random.bytes(16) }

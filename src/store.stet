@@ -40,6 +40,7 @@ pub type Store {
   folder: io.Folder,
   pub readonly catalog: Catalog,
   seals_size: Size,
+  seals: io.File?,  // kept open, so that no file that replaces it can get its identity
   lineage: Lineage,
   stays_backup: Bool = false,  // true only while a backup writes to it
   ledger: Ledger,
@@ -99,11 +100,13 @@ fn Store.of(path: Path, take folder: io.Folder) -> Store {
     fail Damaged { file: head_name, problem: "it doesn't list sealed/{name}" }
   }
 
+  seals = open_seals(folder, head)
   Store {
     path,
     folder,
     catalog,
     seals_size: head.seals_size,
+    seals,
     lineage: head.lineage,
     ledger: Ledger(),
     inspector: Inspector(),
@@ -117,17 +120,39 @@ fn Store.refresh(edit self) {
     fail Damaged { file: head_name, problem: "its folder has been moved" }
   }
 
-  head = read_head(@folder)
+  head = @own_head()
+  if @has_other_seals() {
+    fail Damaged { file: seals_name, problem: "another has replaced it" }
+  }
+
   sealed_since = read_seals(@folder, @seals_size, head.seals_size)
   if head.seals_size < @seals_size
       or not catalog.has_only_grown(@catalog.open, head.open, sealed_since) {
     fail Damaged { file: head_name, problem: "an older one has replaced it" }
   }
 
+  if @seals is none { @seals = open_seals(@folder, head) }
   @catalog.sealed.append(sealed_since)
   @catalog.open = head.open
   @seals_size = head.seals_size
   @lineage = head.lineage
+}
+
+// Reads the head again, and fails if the folder now has a store with another span.
+fn Store.own_head(self) -> Head {
+  head = read_head(@folder)
+  if head.span != @catalog.span {
+    fail Damaged { file: head_name, problem: "one with another span has replaced it" }
+  }
+
+  head
+}
+
+// Each seal's entry is read only once, so the catalog can't follow a list that isn't the same file.
+fn Store.has_other_seals(self) -> Bool {
+  @seals is some(held)
+    and @folder.stat(seals_name) is some(named)
+    and not named.is_same_file(held.stat())
 }
 
 // Returns the head that commits a change.
@@ -408,6 +433,10 @@ fn append(folder: io.Folder, draft: Draft) {
 fn read_head(folder: io.Folder) -> Head {
   var reader = frames.Reader.open(folder, head_name)
   reader.read_value<Head>()
+}
+
+fn open_seals(folder: io.Folder, head: Head) -> io.File? {
+  if head.seals_size == 0 { none } else { folder.open(seals_name) }
 }
 
 fn read_seals(folder: io.Folder, start: Size, end: Size) -> List<Segment> {
