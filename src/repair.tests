@@ -302,3 +302,32 @@ test "backups have a plain list's readings, and repair just the segments that ha
     }
   })
 }
+
+test "files whose names are only like a segment's stop no command, and a real name does"
+    with scenarios {
+  name = "2027-01-05T060000Z.partition"
+  with_store(() => {
+    scenarios.write_file("db/sealed/old-{name}", "junk\n")
+    sent = "KIL,1,2027-01-05T06:10:00Z,0.25\nUWE,1,2027-01-05T06:05:00Z,-2\n"
+    expect output_of("load db", sent) == "KIL,1,stored\nUWE,1,stored\n"
+
+    for stray in [
+      "XYZ.partition", "2027-13-05T060000Z.partition", "2027-01-05T060000Z.correction-01",
+    ] {
+      scenarios.write_file("db/sealed/{stray}", "junk\n")
+    }
+
+    expect output_of("seal db --before 2027-01-05T07:00:00Z") == "{name} sealed 2 readings\n"
+    expect output_of("backup db copy") == "backed up 2 readings\n"
+
+    for path in ["db/sealed/{name}", "db/sealed/bad-{name}", "copy/sealed/Copy of {name}"] {
+      scenarios.write_file(path, "ruined\n")
+    }
+
+    expect output_of(repair_db) == "{name} repaired 2 readings\n"
+
+    scenarios.write_file("db/sealed/2027-01-05T090000Z.partition", "junk\n")
+    expect run_command("query db")
+      == error(3, "head is damaged: it doesn't list sealed/2027-01-05T090000Z.partition")
+  })
+}
