@@ -64,3 +64,43 @@ test "only a segment's name counts as unlisted" {
   unlisted = each("2027-01-06T070000Z.partition", "2027-01-06T060000Z.correction-12")
   expect catalog.first_unlisted(others + [unlisted]) == unlisted
 }
+
+type Second = Int where first_second <= it <= 253_402_300_799
+
+test "every name that a segment can get counts as one" (second: Second, number: Size) {
+  start = Timestamp.from_stand_in((second, 0)) else panic("that's in the years 0 to 9999")
+  expect is_segment_name("{SegmentId { start, number }}")
+}
+
+fn number_in(digits: Str) -> Int { digits.to_int() else panic("those are digits") }
+
+// Goes by the calendar, and by no parser of times.
+fn is_well_formed(name: Str) -> Bool {
+  shape = name.bytes.map(byte => if byte.is_digit() { u8('9') } else { byte })
+  if not shape.starts_with("9999-99-99T999999Z.") { return false }
+  (year, month, day) = (number_in(name[..4]), number_in(name[5..7]), number_in(name[8..10]))
+  is_leap = year % 4 == 0 and (year % 100 != 0 or year % 400 == 0)
+  days = [31, 28 + Int(is_leap), 31, 30, 31, 30, 31, 31, 30, 31, 30, 31]
+  if not (1 <= month <= 12 and 1 <= day <= days[month - 1]) { return false }
+  if number_in(name[11..13]) > 23 or name[13] > '5' or name[15] > '5' { return false }
+
+  digits = name[19..].strip_prefix("correction-") else return name[19..] == "partition"
+  digits.parse_digits(10) is some(number) and number <= Size.largest() and digits[0] != '0'
+}
+
+test "a name that's one slip from a segment's counts as one only if a segment could have it" {
+  real = each(
+    "2027-01-05T060000Z.partition",
+    "2016-12-31T235950Z.correction-1",
+    "0000-02-29T200000Z.correction-72057594037927936",
+  )
+
+  for place in 0..=real.size {
+    for removed in 0..=min(1, real.size - place) {
+      for added in ["", "é", ".5", "bad-"] + List.filled_by(95, n => "{Char(u8(32 + n))}") {
+        name = "{real[..place]}{added}{real[place + removed..]}"
+        expect (name, is_segment_name(name)) == (name, is_well_formed(name))
+      }
+    }
+  }
+}
