@@ -17,6 +17,7 @@
 11. A load never changes its FILE.
 12. Every stored reading was a whole line of some load's input. README.md lists the changes to an input that can't be noticed.
 13. A store's span never changes, and a query finds every acknowledged reading in its range.
+14. A file in a store whose name isn't one that the program uses never stops a command, and is never changed.
 
 ## Other rules
 - A station's numbers never restart. A conflict's refused version is reported, and isn't kept.
@@ -32,14 +33,15 @@
 - A load stops with 3, and stores nothing of that batch, if a reading that it would acknowledge, new or resent, is in a span that has a damaged file, open or sealed. A load that keeps running notices a missing or shortened file at once, and may take a minute to notice other damage to bytes that it has already checked.
 - A load that's running stops with 3 if an older head is put back, as by a restore, unless other commands have since brought each segment back to the same counts and ranges of numbers, or beyond.
 - A load that's running stops with 3 at its next batch if its store's path no longer leads to the folder that it opened, or if the folder now has a store with another span or another file as its list of seals. Any other store that's set up there is judged as an older head is, so a load that has seen only an empty store goes on in a new one with the same span.
-- Every command stops with 3 if sealed/ has a segment's file that the head doesn't list. Files with other names are ignored. If nothing has been sealed since an older head, a new command can't tell, and goes on from that head.
+- Every command stops with 3 if sealed/ has a segment's file that the head doesn't list. If nothing has been sealed since an older head, a new command can't tell, and goes on from that head.
+- A file is a segment's only if its whole name is one that the program could give a segment, in a store of any span. So `2027-01-05T063000Z.partition` counts even where spans are an hour, and `XYZ.partition`, a thirteenth month and `.correction-01` don't.
 - Spans are whole seconds, counted from the start of year 0, so one that divides a day lines up with midnight UTC.
 - A span with no readings has no file and isn't sealed, so its first readings make a partition however late they are.
 - Late readings for a span share one correction segment until the next seal, and then a new one is started.
 - A seal of several segments that's cut off may have sealed only some. One that meets a damaged open file seals the others, and exits with 3.
 - A sealed copy replaces its open file only if it has the same readings. If they differ, or a seal was cut off and the open file is now too damaged to compare, both are kept, and loads, seals and verify exit with 3 until the copy is moved out of sealed/ or the store is repaired. Repair counts damage to such a copy as its segment's, but never replaces one that reads back with as many readings or more.
 - If a killed seal left an open file after its commit, and the sealed file is now damaged, both are kept. Loads and seals exit with 3 until the store is repaired, or one of the two is moved out.
-- A folder with a file named head or seals, or with anything in open/ or sealed/, is taken for a store, so init won't start a new one there.
+- A folder with a file named head or seals, or with a segment's file in open/ or sealed/, is taken for a store, so init won't start a new one there.
 - A copy of a store has to keep its empty folders. If open/ or sealed/ is missing, verify exits with 3, and a command that would write there exits with 2.
 - Readings at the same instant are printed by station and then by number.
 - A query has every reading that was acknowledged before it began, and may have some later ones. If it meets damage, it stops with 3 after printing the earlier spans.

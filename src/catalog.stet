@@ -52,11 +52,16 @@ pub SegmentId is Shown {
   }
 }
 
-// Returns false for a file that isn't a segment's, such as a note or an unfinished save.
-pub fn is_segment_name(name: Str) -> Bool {
-  (start, some(kind)) = name.cut('.') else return false
-  start.ends_with("Z")
-    and (kind == "partition" or kind.strip_prefix("correction-")?.to_u64() is not none)
+// Returns true if the whole name is one that a segment could have, in a store of any span.
+pub fn is_segment_name(name: Str) -> Bool { id_in(name) is some(id) and "{id}" == name }
+
+// Returns the only id whose name this could be. It lets some other spellings through.
+fn id_in(name: Str) -> SegmentId? {
+  (stamp, some(kind)) = name.cut('.') else return none
+  if stamp.size != "2027-01-06T060000Z".size or not stamp.is_ascii() { return none }
+  start = Timestamp.parse("{stamp[..13]}:{stamp[13..15]}:{stamp[15..]}") catch _ { return none }
+  digits = kind.strip_prefix("correction-") else "0"
+  SegmentId { start, number: try Size.of(try digits.to_int()) }
 }
 
 // What a segment has from one station. There may be gaps between the lowest and highest numbers.
@@ -165,7 +170,7 @@ pub fn Catalog.first_unlisted(self, names: [Text]) -> Text? {
   var listed = Set<Text>()
   for segment in @open { listed.add("{segment.id}") }
   for segment in @sealed { listed.add("{segment.id}") }
-  names.first_where(name => is_segment_name(name) and not listed.has(name))
+  names.first_where(name => not listed.has(name) and is_segment_name(name))
 }
 
 // Records an open segment that's new or has grown.

@@ -105,9 +105,6 @@ fn is_vacant(folder: io.Folder) -> Bool {
 
 // Tells a store whose head is damaged from other people's files that have a store's names.
 fn looks_like_store(folder: io.Folder) -> Bool {
-  present = State.all.filter(state => folder.exists(state.name))
-  (folder.exists(head_name) and present.size == State.all.size)
-    or present.any(
-      state => folder.list_names(state.name).any(name => catalog.is_segment_name(name))
-    )
+  (folder.exists(head_name) and State.all.all(state => folder.exists(state.name)))
+    or has_segment_files(folder)
 }

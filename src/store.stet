@@ -72,11 +72,14 @@ fn lay_out(folder: io.Folder, head: Head) {
 
 // A store that has lost its head is damaged, and mustn't be taken for a place to start a new one.
 fn has_store(folder: io.Folder) -> Bool {
-  folder.exists(head_name)
-    or folder.exists(seals_name)
-    or State.all.any(
-      state => folder.exists(state.name) and not folder.list_names(state.name).is_empty()
-    )
+  folder.exists(head_name) or folder.exists(seals_name) or has_segment_files(folder)
+}
+
+fn has_segment_files(folder: io.Folder) -> Bool {
+  State.all.any(
+    state => folder.exists(state.name)
+      and folder.list_names(state.name).any(name => catalog.is_segment_name(name))
+  )
 }
 
 pub fn Store.open_to_read(path: Path) -> Store { Store.of(path, io.Folder.open_to_read(path)) }
