@@ -7,8 +7,8 @@ import server/scenarios {
 import system { FakeDisk }
 import ./scenes {
   Few, Harm, Sent, Station, all_files, all_lines, backlog, error, harm, line, model_query,
-  on_machine, open_lines, output_of, remove_folder, seal_all, sealed_line, store_files, time_at,
-  with_busy_store, with_store,
+  on_machine, open_lines, output_of, remove_folder, run_without_change, seal_all, sealed_line,
+  store_files, time_at, with_busy_store, with_store,
 }
 
 test "init fixes the span, and can be run again" with scenarios {
@@ -157,6 +157,20 @@ test "query gives a half-open range in time order, with ties by station and numb
     expect run_command("query db --from 2027-01-06T07:00:00Z --to 2027-01-06T06:00:00Z").exit_code
       == 2
   })
+}
+
+test "a query of two stations is refused, and doesn't drop one" with scenarios {
+  stations = each("KIL --station UWE", "KIL,UWE")
+  with_store(() => {
+    _ = output_of("load db", line("KIL,1", "06:10") + line("UWE,1", "06:05"))
+    expect_refused("query db --station {stations}", "--station")
+  })
+}
+
+fn expect_refused(arguments: Str, option: Str) {
+  result = run_without_change(arguments)
+  expect result.exit_code == 2 and result.stdout == ""
+  expect result.stderr.lines()[0].contains(option)
 }
 
 test "a reader that goes away ends a query with 141" with scenarios {
