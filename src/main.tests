@@ -167,6 +167,61 @@ test "a query of two stations is refused, and doesn't drop one" with scenarios {
   })
 }
 
+// The options come from the help, so that one that's added later is covered too.
+test "each option that takes a value is refused if it's given twice" with scenarios {
+  with_busy_store(() => {
+    var tried = List<Text>()
+    for command in ["init", "load", "seal", "query", "status", "verify", "backup", "repair"] {
+      for text in output_of("{command} --help").lines() {
+        [option, kind, ..] = text.words().list() else continue
+        if not option.starts_with("--") or kind != kind.upper_ascii() { continue }
+        value = match kind {
+          "DURATION" => "1h"
+          "TIME" => "2028-01-01T00:00:00Z"
+          else => "KIL"
+        }
+
+        folder = if command == "init" { "new" } else { "db" }
+        expect_refused("{command} {folder} {option} {value} {option} {value}", option)
+        expect_refused("{command} {option}={value} {folder} {option}={value}", option)
+        tried.push(option)
+      }
+    }
+
+    expect tried == ["--span", "--before", "--from", "--to", "--station"]
+    expect output_of("load db --ranges --ranges", sealed_line) == "KIL,5,duplicate\n"
+  })
+}
+
+test "a query takes just the names that a load can store" with scenarios {
+  odd = each(
+    "",
+    "é",
+    "-",
+    ",",
+    " ",
+    "\t",
+    "\"",
+    "\u{7f}",
+    "\u{a0}",
+    "\u{feff}",
+    "\u{202e}",
+    "\u{10fe80}",
+  )
+  name = each("{odd}", "{odd}KIL", "K{odd}IL", "KIL{odd}")
+  with_store(() => {
+    sent = line("{name},1", "06:10")
+    _ = output_of("init empty")
+    _ = run_command("load db", input: sent)
+    if output_of("query db") == sent {
+      expect output_of("query db '--station={name}'") == sent
+      expect output_of("query empty '--station={name}'") == ""
+    } else {
+      expect_refused("query db '--station={name}'", "--station")
+    }
+  })
+}
+
 fn expect_refused(arguments: Str, option: Str) {
   result = run_without_change(arguments)
   expect result.exit_code == 2 and result.stdout == ""
