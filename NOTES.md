@@ -22,7 +22,7 @@
 ## Other rules
 - A station's numbers never restart. A conflict's refused version is reported, and isn't kept.
 - A resend is a duplicate if its time and value mean the same, however they're spelled. One with another time is a conflict, even if that time is in another span.
-- A station's name is compared byte for byte, and has no commas, double quotes, spaces or control characters. A sequence number is from 0 to 2^64 - 1.
+- A station's name is compared byte for byte, and has no commas, double quotes, spaces or control characters, and doesn't begin with a byte-order mark. A sequence number is from 0 to 2^64 - 1.
 - Times are kept to the nanosecond, in years 0 to 9999, and printed in UTC. Further digits are dropped, and a leap second counts as the next second.
 - A value is rounded to the nearest 64-bit float, and has to be finite. -0 is 0.
 - Input has no header line. Blank lines, spaces around a line, CR LF and byte-order marks before a line are ignored.
@@ -45,6 +45,7 @@
 - A copy of a store has to keep its empty folders. If open/ or sealed/ is missing, verify exits with 3, and a command that would write there exits with 2.
 - Readings at the same instant are printed by station and then by number.
 - A query has every reading that was acknowledged before it began, and may have some later ones. If it meets damage, it stops with 3 after printing the earlier spans.
+- An option that takes a value is refused the second time even if the value is the same. `--ranges` may be repeated.
 - Running init again with the same span does nothing, and with another span is refused.
 - If its output is a pipe that has been closed, as by `| head`, a load exits with 2 and any other command with 141.
 - A store's first backup writes a random id in its head, and holds up loads just for that. A version of the program from before backups can't read a head that this one wrote, and exits with 3.

@@ -9,6 +9,7 @@ import ./frames { Damaged }
 import ./input { Input, InputChanged }
 import ./load
 import ./query
+import ./reading
 import ./segment_file { Query, TimeRange }
 import ./store { NotItsBackup, Store, Unusable }
 import ./verify { Unsound, blaming }
@@ -75,10 +76,14 @@ data Seal {
 }
 
 data Filter {
-  from: Timestamp?,  // the first time to include
-  to: Timestamp?,    // the first time to leave out
-  station: Text?,    // only this station's readings
+  from: Timestamp?,       // the first time to include
+  to: Timestamp?,         // the first time to leave out
+  station: StationName?,  // only this station's readings
 } where not (from is some(start) and to is some(end) and start > end), "--from is after --to"
+
+type StationName = Text
+  where reading.is_station_name(it),
+    "must be one station's name, with no commas, spaces, quotes or control characters"
 
 type WholeSeconds = Duration
   where it >= 1s and it.micros() % 1_000_000 == 0,
@@ -222,7 +227,7 @@ fn report(exit: Exit, message: Str) -> Exit {
 }
 
 fn main() -> u8 {
-  command = cli.read<Command>("tremor") catch e { return cli.report(e) }
+  command = cli.read<Command>("tremor", reject_repeats: true) catch e { return cli.report(e) }
   exit = run(command) catch failure {
     match failure {
       io.Error(e) => report(:failed, "{e}")

@@ -45,13 +45,14 @@ pub table Malformed | message: Str {
   bad_value         | "the value isn't a finite number"
 }
 
-// Spaces and quotes are refused, since `KIL`, `KIL ` and `"KIL"` would be three stations.
+// Spaces and quotes are refused, since `KIL`, `KIL ` and `"KIL"` would be three stations. No name
+// begins with a byte-order mark, since a load drops those from the start of a line.
 pub fn is_station_name(name: Str) -> Bool {
   for c in name.chars {
     if c is ',' | '"' or c.is_space() or c.is_unsafe_to_print() { return false }
   }
 
-  not name.is_empty()
+  not name.is_empty() and not name.starts_with("\u{feff}")
 }
 
 pub fn Reading.parse(line: [u8]) -> Reading {
