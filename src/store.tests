@@ -1,3 +1,4 @@
+import random
 import system { FakeDisk }
 import ./backup
 import ./verify
@@ -326,4 +327,50 @@ test "a backup isn't begun with the span of a store that has since been set up a
   create("db", 86_400)
   expect Backup.open("copy", original) fails Damaged { file: "head", .. }
   expect io.list_names("copy").is_empty()
+}
+
+// Resending
+
+type Order = by_station | by_time | shuffled
+
+// Each station has a batch's worth of readings in each of two hours.
+const batch_size = 64
+const each_station = 2 * batch_size
+
+fn backlog(stations: Size, order: Order) -> List<List<Reading>> {
+  var all = List.filled_by(each_station * stations, n => {
+    reading("S{n / each_station},{n % each_station}", hour: n % each_station / batch_size)
+  })
+
+  match order {
+    :by_station => {}
+    :by_time => all.sort_by(next => next.sequence)
+    :shuffled => {
+      var rng = random.new(1)
+      rng.shuffle(edit all)
+    }
+  }
+
+  all.chunks(batch_size).map(batch => copy batch)
+}
+
+fn bytes_read() -> Int {
+  Disk.read_at.calls.sum(call => if call.result is :ok(size) { size } else { 0 })
+}
+
+test "however a backlog was loaded and is resent, the store is read only a few times over" {
+  (loaded, resent, is_sealed) = (each(Order.all), each(Order.all), each(false, true))
+  stations = each(10, 40)
+  var first = open_store()
+  for batch in backlog(stations, loaded) { _ = first.add(batch) }
+  if is_sealed { _ = first.seal(reading("KIL,0", 23).time) }
+
+  var second = open_store()
+  second.ledger = Ledger(capacity: 0)
+  before = bytes_read()
+  for batch in backlog(stations, resent) {
+    expect second.add(batch).all(verdict => verdict is :duplicate)
+  }
+
+  expect bytes_read() - before <= 8 * second.files().sum(file => file.segment.size)
 }
