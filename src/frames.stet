@@ -130,6 +130,8 @@ pub fn Reader.read_value<T: Bytes<bytes.Anywhere> + Owned>(edit self) -> T {
   bytes.try_decode<T>(payload) else fail @damaged("this version can't read what's at byte {start}")
 }
 
+pub fn Reader.seek(edit self, at: Size) { @at = at }
+
 pub fn Reader.skip(edit self, size: u64) {
   if size > @end - @at { fail @damaged("a frame at byte {@at} runs past its end") }
   @at += Int(size)

@@ -96,6 +96,7 @@ fn Store.recall(self, edit ledger: Ledger, wanted: Wanted) {
     }
   }
 
+  ledger.shelf.forget_idle(Clock.monotonic())
   recall_segments(@folder, :open, @catalog.open, edit ledger, wanted)
   recall_segments(@folder, :sealed, @catalog.sealed, edit ledger, wanted)
 }
@@ -126,7 +127,11 @@ fn recall_segments(
   for segment in segments {
     stations = ledger.stations_to_recall(segment, wanted)
     if stations.is_empty() { continue }
-    recall_stations(Source.open(folder, state, segment), stations, edit ledger)
+    source = Source.open(folder, state, segment)
+    match ledger.shelf.visit(file_of(source), Clock.monotonic()) {
+      none => recall_stations(source, stations, edit ledger)
+      some(sorted_end) => recall_by_shelf(source, sorted_end, stations, edit ledger)
+    }
 
     // With fewer readings than the catalog lists, a resend could pass for a new reading.
     if not ledger.stations_to_recall(segment, wanted).is_empty() {
@@ -154,6 +159,37 @@ fn recall_stations(take source: Source, stations: Set<Text>, edit ledger: Ledger
   }
 }
 
+fn file_of(source: Source) -> FileId { FileId { segment: source.segment.id, state: source.state } }
+
+// Does the same, but reads only the stations' own blocks and those that the shelf hasn't seen.
+fn recall_by_shelf(
+  take source: Source,
+  sorted_end: Size,
+  stations: Set<Text>,
+  edit ledger: Ledger,
+) {
+  proved require ledger.is_settled()
+  claim ledger.is_settled() and ledger.extends(old ledger)
+  claim every disk: OnDisk {
+    if (old ledger).agrees_with(disk) and blocks_agree_with(disk) { ledger.agrees_with(disk) }
+  }
+
+  file = file_of(source)
+  source.seek(sorted_end)
+  while not source.is_done() {
+    block = source.read_block()
+    ledger.shelf.add(file, block, end: source.position())
+  }
+
+  for station in stations {
+    for next in ledger.shelf.kept(file, station) { ledger.recall(file.segment, next) }
+    for start in ledger.shelf.own_blocks(file, station) {
+      source.seek(start)
+      for next in source.read_block() { ledger.recall(file.segment, next) }
+    }
+  }
+}
+
 // Tells the ledger which segments a batch's fresh readings went to.
 fn count_additions(edit ledger: Ledger, additions: [Addition]) {
   proved require filing.have_no_repeats(additions)
@@ -163,7 +199,7 @@ fn count_additions(edit ledger: Ledger, additions: [Addition]) {
     }
   }
 
-  claim identical(ledger.known, old ledger.known)
+  claim identical(ledger.known, old ledger.known) and identical(ledger.shelf, old ledger.shelf)
   claim every filed in old ledger.counted { ledger.counted.has(filed) }
   claim every addition in additions {
     every next in addition.readings { ledger.has_counted(next.identity()) }

@@ -190,6 +190,11 @@ pub fn Source.open(folder: io.Folder, state: State, segment: Segment) -> Source 
 
 pub fn Source.is_done(self) -> Bool { @reader.is_done() }
 
+// Where the next block begins.
+pub fn Source.position(self) -> Size { @reader.at }
+
+pub fn Source.seek(edit self, position: Size) { @reader.seek(position) }
+
 // Returns those of the next block's readings that match.
 pub fn Source.read_block(edit self, query: Query = Query {}) -> List<Reading> {
   claim @segment.id == old @segment.id

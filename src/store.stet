@@ -16,6 +16,7 @@ import ./inspector { Inspector }
 import ./ledger { Judgment, Ledger, Verdict, Wanted }
 import ./reading { Identity, Reading }
 import ./segment_file { Query, Source, State, blocks_agree_with }
+import ./shelf { FileId }
 
 const head_name = "head"
 const seals_name = "seals"

@@ -1,6 +1,8 @@
 import random
 import system { FakeDisk }
+import tasks
 import ./backup
+import ./shelf { Shelf }
 import ./verify
 
 with Fs, Disk, FileInfo, FileControl = FakeDisk.new()
@@ -373,4 +375,70 @@ test "however a backlog was loaded and is resent, the store is read only a few t
   }
 
   expect bytes_read() - before <= 8 * second.files().sum(file => file.segment.size)
+}
+
+data Resend { station: Few, number: Few, hour: Few }
+data Visit { by_first: Bool, batch: List<Resend>, then_seal: Bool, then_pause: Bool }
+
+test "runs that shelve segments which grow and are sealed still judge as a plain map does" (
+  visits: List<Visit>,
+  room: Few,
+) {
+  var first = open_store(), second = open_store(), kept = Map<Identity, Reading>()
+  second.ledger = Ledger(capacity: 0, shelf: Shelf(capacity: room))
+  for visit in visits {
+    edit store = if visit.by_first { first } else { second }
+    batch = visit.batch.map(sent => reading("S{sent.station},{sent.number}", sent.hour % 2))
+    var expected = List<Verdict>()
+    for sent in batch {
+      expected.push(match kept.get(sent.identity()) {
+        none => :stored
+        some(original) => if original == sent { :duplicate } else { :conflict(original.contents()) }
+      })
+
+      _ = kept.get_or_insert(sent.identity(), sent)
+    }
+
+    expect store.add(batch) == expected
+    if visit.then_seal and batch.size < 3 { _ = store.seal(reading("KIL,0", 23).time) }
+    if visit.then_pause { _ = tasks.sleep(20s) }
+
+    // The next batch has only the shelf and the files to go by.
+    store.ledger = Ledger(shelf: replace(edit store.ledger.shelf, Shelf()))
+  }
+
+  expect verify.verify(Store.open_to_read("db"))
+    == verify.Findings { readings: kept.size, problems: [] }
+}
+
+test "a run keeps only mixed blocks that it comes back to, up to its capacity, and not for long" {
+  (order, capacity, most) =
+    each((Order.by_time, 9999, 1024), (Order.by_time, 1, 512), (Order.by_station, 9999, 0))
+  var first = open_store()
+  for batch in backlog(8, order) { _ = first.add(batch) }
+
+  var second = open_store()
+  second.ledger = Ledger(shelf: Shelf(capacity))
+  for at, batch in backlog(8, :by_station) {
+    expect second.add(batch).all(verdict => verdict is :duplicate)
+    if at < 4 { expect second.ledger.shelf.size == 0 }
+  }
+
+  expect second.ledger.shelf.size == most
+  _ = tasks.sleep(1m)
+  _ = second.add([reading("KIL,1")])
+  expect second.ledger.shelf.size == 0
+}
+
+test "a shelved segment that has gone, or has fewer readings than are listed, is still damage" {
+  var store = open_store()
+  stored = List.filled_by(5, n => reading("S{n},1"))
+  _ = store.add(stored)
+  is_removed = each(false, true)
+  if not is_removed { _ = store.swap_open_file(stored[..4] + [reading("S3,1")]) }
+
+  var next = open_store()
+  for resent in stored[..3] { expect next.add([resent]) == [:duplicate] }
+  if is_removed { io.remove("db/open/2027-01-06T060000Z.partition") }
+  expect next.add([stored[4]]) fails Damaged { file: "open/2027-01-06T060000Z.partition", .. }
 }
