@@ -1,7 +1,7 @@
 # Notes
 
 ## Open questions
-- **Is it all right that a gap in the numbers ends a run?** The ticket for `--ranges` asks only for rising numbers, which would answer 1 and 3 with `KIL,1-3,stored`. The station would then clear 2, though it may be yet to come, malformed or in conflict. That breaks rules 1 and 4, so each number in a run has to be one more than the last, even if the store has those between. A station that skips numbers gets more lines.
+None.
 
 ## Rules that must always hold
 1. A reading that was acknowledged is never lost, whenever the process is killed or the power fails.
@@ -27,6 +27,7 @@
 - A value is rounded to the nearest 64-bit float, and has to be finite. -0 is 0.
 - Input has no header line. Blank lines, spaces around a line, CR LF and byte-order marks before a line are ignored.
 - A malformed line is reported on standard error, and gets no answer on standard output. A last line with no newline counts as malformed, since its value may be cut short.
+- With `--ranges`, a gap in the numbers ends a run even if the store has those between.
 - A load commits 4 MiB of input at a time, or what has arrived within 100 ms. One that fails or is killed keeps its earlier batches, and may have stored one that it didn't answer.
 - A load reads a file through before its first batch, so one that the system can't read to its end has nothing stored.
 - A load refuses with 2, before it reads a line, a FILE that is the store's head, an unfinished save of the head, its list of seals or a segment's file in open/, by any name or link. Any other file in the store's folder may be loaded. It doesn't notice output that the shell redirects to FILE.
