@@ -1,7 +1,7 @@
 # Notes
 
 ## Open questions
-None.
+- **Should a first backup accept a COPY that has only stray files?** Strays are ignored in a store and in an earlier backup. A folder that isn't a backup yet still has to be empty, so there even `sealed/XYZ.partition` gets it refused with 2, as other people's files.
 
 ## Rules that must always hold
 1. A reading that was acknowledged is never lost, whenever the process is killed or the power fails.
