@@ -1,62 +1,67 @@
 # Notes
 
-## Open questions
-- **Should a first backup accept a COPY that has only stray files?** Strays are ignored in a store and in an earlier backup. A folder that isn't a backup yet still has to be empty, so there even `sealed/XYZ.partition` gets it refused with 2, as other people's files.
-
 ## Rules that must always hold
 1. A reading that was acknowledged is never lost, whenever the process is killed or the power fails.
 2. No reading appears twice, whatever is resent, and however often the store recovers.
 3. A reading whose station and number are new is stored, however low the number and however late it comes.
 4. A resend never changes a stored reading. If its contents differ, I'm told, and it isn't acknowledged.
 5. A sealed file is never rewritten, except that repair puts a damaged one back, byte for byte as it was sealed.
-6. A query gives exactly the readings in its range, in time order, whichever files hold them.
+6. A query gives exactly the readings in its range, in time order, whichever files hold them. It has every one that was acknowledged before it began, and may have some later ones.
 7. A damaged file is reported. It never passes for fewer readings, or for other ones. Files that were swapped by hand needn't be noticed.
 8. A backup that succeeds passes verify and has, once each, every reading that was acknowledged before it began. No later backup, however it ends, loses or changes one.
 9. Repair never loses, doubles or changes a reading, including those that arrived after the backup. It touches no sound file, and never changes the backup.
 10. `--ranges` changes only standard output. What's stored, standard error and the exit code are the same, and without it each reading has a line of its own.
 11. A load never changes its FILE.
 12. Every stored reading was a whole line of some load's input. README.md lists the changes to an input that can't be noticed.
-13. A store's span never changes, and a query finds every acknowledged reading in its range.
-14. A file in a store whose name isn't one that the program uses never stops a command, and is never changed.
+13. A store's span never changes.
+14. A stray, which is a file whose name isn't one that the program uses, is never changed, and in a store or a backup it never stops a command.
 
 ## Other rules
-- A station's numbers never restart. A conflict's refused version is reported, and isn't kept.
-- A resend is a duplicate if its time and value mean the same, however they're spelled. One with another time is a conflict, even if that time is in another span.
-- A station's name is compared byte for byte, and has no commas, double quotes, spaces or control characters, and doesn't begin with a byte-order mark. A sequence number is from 0 to 2^64 - 1.
+
+### Readings
+- A station's numbers never restart, and are from 0 to 2^64 - 1. Its name has no commas, double quotes, spaces or control characters, and doesn't begin with a byte-order mark.
 - Times are kept to the nanosecond, in years 0 to 9999, and printed in UTC. Further digits are dropped, and a leap second counts as the next second.
 - A value is rounded to the nearest 64-bit float, and has to be finite. -0 is 0.
+- A resend is a duplicate if its time and value mean the same, however they're spelled. One with another time is a conflict, even if that time is in another span. A conflict's refused version isn't kept.
+
+### The command line
+- An option that takes a value is refused the second time even if the value is the same. `--ranges` may be repeated.
+- Running init again with the same span does nothing, and with another span is refused.
+- If its output is a pipe that has been closed, as by `| head`, a load exits with 2 and any other command with 141.
+
+### Loads
 - Input has no header line. Blank lines, spaces around a line, CR LF and byte-order marks before a line are ignored.
 - A malformed line is reported on standard error, and gets no answer on standard output. A last line with no newline counts as malformed, since its value may be cut short.
 - With `--ranges`, a gap in the numbers ends a run even if the store has those between.
 - A load commits 4 MiB of input at a time, or what has arrived within 100 ms. One that fails or is killed keeps its earlier batches, and may have stored one that it didn't answer.
 - A load reads a file through before its first batch, so one that the system can't read to its end has nothing stored.
 - A load refuses with 2, before it reads a line, a FILE that is the store's head, an unfinished save of the head, its list of seals or a segment's file in open/, by any name or link. Any other file in the store's folder may be loaded. It doesn't notice output that the shell redirects to FILE.
-- A load stops with 3, and stores nothing of that batch, if a reading that it would acknowledge, new or resent, is in a span that has a damaged file, open or sealed. A load that keeps running notices a missing or shortened file at once, and may take a minute to notice other damage to bytes that it has already checked.
-- A load that's running stops with 3 if an older head is put back, as by a restore, unless other commands have since brought each segment back to the same counts and ranges of numbers, or beyond.
-- A load that's running stops with 3 at its next batch if its store's path no longer leads to the folder that it opened, or if the folder now has a store with another span or another file as its list of seals. Any other store that's set up there is judged as an older head is, so a load that has seen only an empty store goes on in a new one with the same span.
-- Every command stops with 3 if sealed/ has a segment's file that the head doesn't list. If nothing has been sealed since an older head, a new command can't tell, and goes on from that head.
-- A file is a segment's only if its whole name is one that the program could give a segment, in a store of any span. So `2027-01-05T063000Z.partition` counts even where spans are an hour, and `XYZ.partition`, a thirteenth month and `.correction-01` don't.
+- A load stops with 3, and stores nothing of that batch, if a reading that it would acknowledge, new or resent, is in a span that has a damaged file, open or sealed. A load that keeps running notices a missing or shortened file at once.
+- A running load stops with 3 at its next batch if its store has been replaced. That's so if the path leads to another folder, if the span or the file that lists the seals is another, or if a segment has gone or fallen behind the counts and ranges of numbers that the load saw. Otherwise it goes on, as it does in a new store with the same span if it has seen only an empty one.
+
+### Spans, seals and queries
 - Spans are whole seconds, counted from the start of year 0, so one that divides a day lines up with midnight UTC.
 - A span with no readings has no file and isn't sealed, so its first readings make a partition however late they are.
 - Late readings for a span share one correction segment until the next seal, and then a new one is started.
 - A seal of several segments that's cut off may have sealed only some. One that meets a damaged open file seals the others, and exits with 3.
-- A sealed copy replaces its open file only if it has the same readings. If they differ, or a seal was cut off and the open file is now too damaged to compare, both are kept, and loads, seals and verify exit with 3 until the copy is moved out of sealed/ or the store is repaired. Repair counts damage to such a copy as its segment's, but never replaces one that reads back with as many readings or more.
-- If a killed seal left an open file after its commit, and the sealed file is now damaged, both are kept. Loads and seals exit with 3 until the store is repaired, or one of the two is moved out.
+- A seal that's cut off may leave a segment with both an open file and a sealed one. Before its commit, both are kept if they differ or the open one is too damaged to compare, and loads, seals and verify exit with 3 until the sealed one is moved out. After its commit, both are kept if the sealed one is damaged, and loads and seals exit with 3 until either is moved out. Repairing the store also ends each case.
+- Readings at the same instant are printed by station and then by number. A query that meets damage stops with 3 after printing the earlier spans.
+
+### A store's folder
+- A file is a segment's only if its whole name is one that the program could give a segment, in a store of any span. So `2027-01-05T063000Z.partition` counts even where spans are an hour, while `XYZ.partition`, a thirteenth month and `.correction-01` are strays. Every command stops with 3 if sealed/ has a segment's file that the head doesn't list.
 - A folder with a file named head or seals, or with a segment's file in open/ or sealed/, is taken for a store, so init won't start a new one there.
 - A copy of a store has to keep its empty folders. If open/ or sealed/ is missing, verify exits with 3, and a command that would write there exits with 2.
-- Readings at the same instant are printed by station and then by number.
-- A query has every reading that was acknowledged before it began, and may have some later ones. If it meets damage, it stops with 3 after printing the earlier spans.
-- An option that takes a value is refused the second time even if the value is the same. `--ranges` may be repeated.
-- Running init again with the same span does nothing, and with another span is refused.
-- If its output is a pipe that has been closed, as by `| head`, a load exits with 2 and any other command with 141.
-- A store's first backup writes a random id in its head, and holds up loads just for that. A version of the program from before backups can't read a head that this one wrote, and exits with 3.
-- A backup counts as damage all that verify does, even a missing empty folder, and looks for it before it writes anything. A COPY that isn't STORE's backup is refused before any segment is read.
-- COPY counts as empty if it has only what a killed first backup leaves: empty open/ and sealed/, and an unfinished save of the head. Other people's files in an earlier backup are left alone.
-- A COPY with no readable head is damaged (3) if it has a segment's file, or a head beside open/ and sealed/. Otherwise it's other people's files (2).
+
+### Backup and repair
+- A BACKUP that isn't a backup yet has to be empty, so even a stray gets it refused with 2. It counts as empty if it has only what a killed first backup leaves: empty open/ and sealed/, and an unfinished save of the head.
+- A BACKUP with no readable head is damaged (3) if it has a segment's file, or a head beside open/ and sealed/. Otherwise it's other people's files (2).
+- A BACKUP that isn't STORE's backup is refused before any segment is read. Two backups of one store aren't backups of each other, so one can't repair or update the other.
 - A backup is also refused if it has a reading with other contents or in another segment than STORE has, or has sealed, or begun to seal, a segment that STORE hasn't sealed with the same readings.
-- Two backups of one store aren't backups of each other, so one can't repair or update the other.
+- A backup counts as damage all that verify does, even a missing empty folder, and looks for it before it writes anything.
 - A backup that's cut off leaves a sound store, which may have some of the new readings, and may list as open a segment that STORE has sealed.
-- A load, seal, repair or second backup that would write to COPY waits for a running backup. A load or seal that commits nothing leaves COPY a backup, and so does backing it up or repairing it.
-- Loads and seals wait while repair puts files back, and not while it looks for damage.
+- A load or seal that commits nothing leaves BACKUP a backup, and so does backing it up or repairing it.
+- Loads and seals wait while a store's first backup writes a random id in its head, and while repair puts files back, but not while it looks for damage. A load, seal, repair or second backup that would write to BACKUP waits for a running backup.
 - Repair takes a backup that's ahead of STORE, and adds no reading that STORE doesn't list. If STORE was put back by hand, an open segment that the backup has in other batches, or has sealed, may be left unrepaired.
-- Repair says on standard error why a segment is unrepaired, and what verify still finds. A segment's file in COPY that the system can't read counts as unsound. One in STORE stops repair with 2 until it's moved out.
+- Repair counts damage to the sealed copy that a cut-off seal left as its segment's, but never replaces a copy that reads back with as many readings or more.
+- Repair says on standard error why a segment is unrepaired, and what verify still finds. A segment's file in BACKUP that the system can't read counts as unsound.
+- A version of the program from before backups can't read a head that this one wrote, and exits with 3.
