@@ -7,8 +7,8 @@ import server/scenarios {
 import system { FakeDisk }
 import ./scenes {
   Few, Harm, Sent, Station, all_files, all_lines, backlog, error, harm, line, model_query,
-  on_machine, open_lines, output_of, remove_folder, run_without_change, seal_all, sealed_line,
-  store_files, time_at, with_busy_store, with_store,
+  not_its_backup, on_machine, open_lines, output_of, remove_folder, run_without_change, seal_all,
+  sealed_line, store_files, time_at, with_busy_store, with_store,
 }
 
 test "init fixes the span, and can be run again" with scenarios {
@@ -821,5 +821,46 @@ test "whatever store takes its place, a waiting load stops or stores by that one
     }
 
     expect output_of("status db").lines()[0] == "span {span}"
+  })
+}
+
+test "a store is loaded, sealed, corrected and queried, in any spelling" with scenarios {
+  on_machine(() => {
+    expect output_of("init db --span 10m") == ""
+    first = run_command(
+      "load db",
+      input: "UWE,1,2027-01-05T06:15:00Z,-0\r\nKIL,10,2027-01-05T06:15:00Z,1.50\n"
+        + "KIL,9,2027-01-04T20:15:00-10:00,2\nKIL,11,2027-01-05T06:20:00Z,3\n"
+        + "KIL,12,2027-01-05T06:21:00Z,12",
+    )
+    expect first.stdout == "UWE,1,stored\nKIL,10,stored\nKIL,9,stored\nKIL,11,stored\n"
+    expect first.exit_code == 1 and first.stderr.contains("newline")
+    expect output_of("seal db --before 2027-01-05T06:29:59Z")
+      == "2027-01-05T061000Z.partition sealed 3 readings\n"
+
+    second = run_command(
+      "load db",
+      input: "KIL,10,2027-01-05T07:15:00+01:00,15e-1\nKIL,9,2027-01-05T06:25:00Z,2\n"
+        + "KIL,2,2027-01-05T06:10:00.250Z,4\nKIL,12,2027-01-05T06:21:00Z,12.75\n",
+    )
+    expect second.stdout == "KIL,10,duplicate\nKIL,9,conflict\nKIL,2,stored\nKIL,12,stored\n"
+    expect second.exit_code == 1 and second.stderr.contains("kept")
+    expect output_of("query db --from 2027-01-05T06:10:00.25Z --to 2027-01-05T06:21:00Z").lines()
+      == [
+        "KIL,2,2027-01-05T06:10:00.25Z,4",
+        "KIL,9,2027-01-05T06:15:00Z,2",
+        "KIL,10,2027-01-05T06:15:00Z,1.5",
+        "UWE,1,2027-01-05T06:15:00Z,0",
+        "KIL,11,2027-01-05T06:20:00Z,3",
+      ]
+
+    // A folder that isn't a backup yet has to be empty, even of strays.
+    scenarios.write_file("copy/sealed/XYZ.partition", "junk\n")
+    expect run_without_change("backup db copy") == error(2, not_its_backup)
+    expect output_of("verify db") == "ok: 6 readings\n"
+
+    // This station has nothing in the damaged segment.
+    scenarios.write_file("db/open/2027-01-05T061000Z.correction-1", "ruined\n")
+    expect output_of("query db --station UWE") == "UWE,1,2027-01-05T06:15:00Z,0\n"
   })
 }
