@@ -1,9 +1,10 @@
 import codec
 import server/scenarios { CommandResult, check_concurrent, run_command, start_command }
+import ./samples { line }
 import ./scenes {
-  Harm, all_lines, busy_lines, copy_by_hand, error, files_in, harm, line, make_folder,
-  not_its_backup, on_machine, open_lines, output_of, remove_folder, run_without_change, seal_all,
-  sealed_line, store_files, with_busy_store, with_store,
+  Harm, all_lines, busy_lines, copy_by_hand, error, files_in, harm, make_folder, not_its_backup,
+  on_machine, open_lines, output_of, remove_folder, run_without_change, seal_all, sealed_line,
+  store_files, with_busy_store, with_store,
 }
 
 const back_up_db = "backup db copy"

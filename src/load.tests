@@ -2,8 +2,9 @@
 import file_details
 import sim
 import server/scenarios { CommandResult, becomes_true, run_command, start_command }
+import ./samples { line }
 import ./scenes {
-  Station, all_lines, backlog, error, files_in, line, output_of, remove_folder, run_without_change,
+  Station, all_lines, backlog, error, files_in, output_of, remove_folder, run_without_change,
   with_busy_store, with_store,
 }
 

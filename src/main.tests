@@ -3,13 +3,14 @@ import server/scenarios {
   CommandResult, HostProcess, becomes_true, check_all_or_nothing, check_concurrent, run_command,
   start_command,
 }
+import ./samples { UpToFive, line }
+import ./scenes {
+  Harm, Sent, Station, all_files, all_lines, backlog, error, harm, model_query, not_its_backup,
+  on_machine, open_lines, output_of, remove_folder, run_without_change, seal_all, sealed_line,
+  store_files, time_at, with_busy_store, with_store,
+}
 
 import system { FakeDisk }
-import ./scenes {
-  Few, Harm, Sent, Station, all_files, all_lines, backlog, error, harm, line, model_query,
-  not_its_backup, on_machine, open_lines, output_of, remove_folder, run_without_change, seal_all,
-  sealed_line, store_files, time_at, with_busy_store, with_store,
-}
 
 test "init fixes the span, and can be run again" with scenarios {
   on_machine(() => {
@@ -578,11 +579,7 @@ test "verify passes a store just if it can be queried, loaded and sealed" with s
     if scenarios.read_file_bytes("db/{name}") is not none {
       harm(name, how)
     } else {
-      scenarios.main_host().edit_disk(disk => {
-        with Fs, Disk, FileInfo, FileControl = edit disk {
-          io.Folder.open_to_edit("db").remove_tree(name)
-        }
-      })
+      remove_folder("db/{name}")
     }
 
     verified = run_command("verify db").exit_code
@@ -658,7 +655,11 @@ test "init doesn't start afresh in a store that has lost its head" with scenario
 
 // A model
 
-type Step = load(List<Sent>) | seal(before: Few) | query(from: Few, to: Few, station: Station?)
+type Step =
+  | load(List<Sent>)
+  | seal(before: UpToFive)
+  | query(from: UpToFive, to: UpToFive, station: Station?)
+
 type Steps = List<Step> where it.size <= 12
 type SpanMinutes = Int where 1 <= it <= 200
 

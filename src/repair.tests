@@ -1,10 +1,11 @@
 import server/scenarios {
   CommandResult, becomes_true, check_concurrent, run_command, start_command,
 }
+import ./samples { UpToFive, line }
 import ./scenes {
-  Few, Harm, Sent, all_files, all_lines, copy_by_hand, error, files_in, harm, line, make_folder,
-  model_query, not_its_backup, on_machine, output_of, remove_folder, run_without_change, seal_all,
-  sealed_line, store_files, time_at, with_busy_store, with_store,
+  Harm, Sent, all_files, all_lines, copy_by_hand, error, files_in, harm, make_folder, model_query,
+  not_its_backup, on_machine, output_of, remove_folder, run_without_change, seal_all, store_files,
+  time_at, with_busy_store, with_store,
 }
 
 const repair_db = "repair db copy"
@@ -240,7 +241,7 @@ test "a load that keeps running loses nothing to a repair" with scenarios {
 // A model
 
 // `ruin` harms the segments at these places in the store's status, and then repairs the store.
-type Step = load(List<Sent>) | seal(before: Few) | back_up | ruin(List<Few>, Harm)
+type Step = load(List<Sent>) | seal(before: UpToFive) | back_up | ruin(List<UpToFive>, Harm)
 type Steps = List<Step> where it.size <= 16
 
 data Listed { id: Text, state: Text, count: Text }
@@ -252,7 +253,7 @@ fn listing(folder: Str) -> List<Listed> {
   })
 }
 
-fn ruin_and_repair(places: [Few], how: Harm) {
+fn ruin_and_repair(places: [UpToFive], how: Harm) {
   sound = all_files()
   spares = listing("copy")
   var lines = "", left = Map<Text, List<u8>?>()
@@ -373,7 +374,7 @@ test "stray files change no command's answer, wherever and whenever they're put,
     var paths = List<Text>()
     for at, command in commands {
       if at == first { paths += put_strays("db") }
-      if at == max(first, 3) { paths += put_strays("copy") }  // A new COPY has to be empty.
+      if at == max(first, 3) { paths += put_strays("copy") }  // A new BACKUP has to be empty.
       expect run_command(command, input: all_lines) == plain[at]
     }
 

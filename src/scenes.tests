@@ -2,6 +2,7 @@
 import io
 import server/scenarios { CommandResult, run_command }
 import ./main
+import ./samples { UpToFive, line }
 
 pub fn on_machine(scene: fn()) { scenarios.run(main.main, autostart: false, scene) }
 
@@ -18,11 +19,6 @@ pub fn with_store(scene: fn()) {
     _ = output_of("init db")
     scene()
   })
-}
-
-// A reading's line, such as line("KIL,1", "06:30").
-pub fn line(identity: Str, clock: Str, value: Int = 1) -> Text {
-  "{identity},2027-01-06T{clock}:00Z,{value}\n"
 }
 
 pub fn error(exit_code: Int, message: Str) -> CommandResult {
@@ -97,8 +93,7 @@ pub table Station | label: Str {
   mlo             | "MLO"
 }
 
-pub type Few = Int where 0 <= it <= 5
-pub data Sent { station: Station, sequence: Few, half_hour: Few, is_high: Bool }
+pub data Sent { station: Station, sequence: UpToFive, half_hour: UpToFive, is_high: Bool }
 pub fn time_at(half_hour: Int) -> Text { "2027-01-06T0{half_hour / 2}:{half_hour % 2 * 3}0:00Z" }
 
 pub fn Sent.identity(self) -> Text { "{@station.label},{@sequence}" }

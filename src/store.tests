@@ -2,28 +2,25 @@ import random
 import system { FakeDisk }
 import tasks
 import ./backup
+import ./samples { UpToSeven, reading }
 import ./shelf { Shelf }
 import ./verify
 
 with Fs, Disk, FileInfo, FileControl = FakeDisk.new()
-
-fn reading(key: Str, hour: Int = 6) -> Reading {
-  Reading.parse("{key},2027-01-06T{hour.zero_pad(2)}:30:00Z,1") catch _ {
-    panic("that's a reading")
-  }
-}
 
 fn open_store() -> Store {
   create("db", 3600)
   Store.open_to_edit("db")
 }
 
+fn Store.seal_all(edit self) -> Sealed { @seal(Timestamp.parse("2028-01-01T00:00:00Z")) }
+
 test "a resend is found by a later run, even if it names another span" {
   var first = open_store()
   expect first.add([reading("KIL,1"), reading("KIL,3")]) == [:stored, :stored]
 
   var second = open_store()
-  expect second.add([reading("KIL,1"), reading("KIL,2"), reading("KIL,3", hour: 9)])
+  expect second.add([reading("KIL,1"), reading("KIL,2"), reading("KIL,3", "09:30")])
     == [:duplicate, :stored, :conflict(reading("KIL,3").contents())]
   expect io.list_names("db/open") == ["2027-01-06T060000Z.partition"]
 }
@@ -39,7 +36,7 @@ test "two runs that take turns see each other's readings" {
 test "a reading that a failed batch didn't store isn't taken for a duplicate" {
   var store = open_store()
   _ = store.add([reading("KIL,1")])
-  batch = [reading("KIL,2"), reading("KIL,3", hour: 7)]
+  batch = [reading("KIL,2"), reading("KIL,3", "07:30")]
 
   // The disk fills in the first partition, in the second, or in the head.
   room = replace(edit Fs.free_bytes, each(0, 100, 200))
@@ -50,9 +47,9 @@ test "a reading that a failed batch didn't store isn't taken for a duplicate" {
   expect next.add(batch) == [:duplicate, :duplicate]
 }
 
-// Commits a reading to the span of `hour` with none of `add`'s checks, as a bug might.
-fn Store.plant(edit self, planted: Reading, hour: Int) {
-  var segment = @catalog.destination(catalog.span_start(3600, reading("KIL,0", hour).time))
+// Commits a reading to the span of `clock` with none of `add`'s checks, as a bug might.
+fn Store.plant(edit self, planted: Reading, clock: Str) {
+  var segment = @catalog.destination(catalog.span_start(3600, reading("KIL,0", clock).time))
   append(@folder, segment_file.extend(edit segment, :open, [planted]))
   @catalog.put_open(segment)
   save_head(@folder, Head { span: 3600, open: @catalog.open })
@@ -61,16 +58,15 @@ fn Store.plant(edit self, planted: Reading, hour: Int) {
 test "verify finds a doubled or misfiled reading, though every checksum is right" {
   var store = open_store()
   _ = store.add([reading("KIL,1"), reading("KIL,2")])
-  store.plant(reading("KIL,1", hour: 7), hour: 7)
-  store.plant(reading("KIL,3", hour: 9), hour: 8)
+  store.plant(reading("KIL,1", "07:30"), "07:30")
+  store.plant(reading("KIL,3", "09:30"), "08:30")
   expect verify.verify(store).problems == [
     "open/2027-01-06T080000Z.partition is damaged: KIL,3,2027-01-06T09:30:00Z,1 is outside its span",
     "KIL,1 is stored twice",
   ]
 }
 
-type Few = Int where 0 <= it <= 7
-data Turn { by_first: Bool, number: Few, hour: Few, then_seal: Bool }
+data Turn { by_first: Bool, number: UpToSeven, hour: UpToSeven, then_seal: Bool }
 
 test "two runs that keep forgetting what's stored still judge as a plain map does" (
   turns: List<Turn>,
@@ -79,7 +75,7 @@ test "two runs that keep forgetting what's stored still judge as a plain map doe
   (first.ledger, second.ledger) = (Ledger(capacity: 0), Ledger(capacity: 3))
   for turn in turns {
     edit store = if turn.by_first { first } else { second }
-    sent = reading("KIL,{turn.number}", turn.hour % 3)
+    sent = reading("KIL,{turn.number}", "0{turn.hour % 3}:30")
     expected: Verdict = match kept.get(turn.number) {
       none => :stored
       some(original) => if original == sent { :duplicate } else { :conflict(original.contents()) }
@@ -87,9 +83,7 @@ test "two runs that keep forgetting what's stored still judge as a plain map doe
 
     expect store.add([sent]) == [expected]
     _ = kept.get_or_insert(turn.number, sent)
-    if turn.then_seal {
-      expect store.seal(reading("KIL,0", 23).time).damage.is_empty()
-    }
+    if turn.then_seal { expect store.seal_all().damage.is_empty() }
   }
 
   expect verify.verify(Store.open_to_read("db"))
@@ -166,7 +160,7 @@ test "a file with right checksums and other readings than the catalog's isn't se
   var store = open_store()
   _ = store.add([reading("KIL,1"), reading("KIL,2")])
   damage = store.swap_open_file([reading("KIL,1"), reading("KIL,3")])
-  expect store.seal(reading("KIL,0", 23).time) == Sealed { segments: [], damage: [damage] }
+  expect store.seal_all() == Sealed { segments: [], damage: [damage] }
   expect io.list_names("db/sealed").is_empty()
   expect verify.verify(store).problems == ["{damage}"]
 }
@@ -197,9 +191,9 @@ test "a run that's given an older head doesn't take a lost reading for a duplica
   var store = open_store()
   _ = store.add([reading("KIL,1")])
   older = store.folder.read("head")
-  lost = reading("KIL,2", hour: each(6, 7))
+  lost = reading("KIL,2", each("06:30", "07:30"))
   _ = store.add([lost])
-  if each(false, true) { _ = store.seal(reading("KIL,0", 23).time) }
+  if each(false, true) { _ = store.seal_all() }
 
   store.folder.save("head", older)
   expect store.add([lost]) fails Damaged { file: "head", problem: "an older one has replaced it" }
@@ -214,7 +208,7 @@ test "a run notices an older head though another run has made up its sizes" {
   store.folder.save("head", older)
   var other = open_store()
   _ = other.add([reading(each("KIL,3", "MLO,1"))])
-  if each(false, true) { _ = other.seal(reading("KIL,0", 23).time) }
+  if each(false, true) { _ = other.seal_all() }
   expect store.add([reading("KIL,2")]) fails Damaged {
     file: "head",
     problem: "an older one has replaced it",
@@ -268,7 +262,7 @@ test "a backup is known by its store, wherever both have moved, and by no other"
   var store = open_store()
   _ = Backup.open("copy", open_store())
   _ = store.add([reading("KIL,1")])  // This run began before the store had an id.
-  _ = store.seal(reading("KIL,0", 23).time)
+  _ = store.seal_all()
 
   io.rename("db", "moved")
   io.rename("copy", "moved_copy")
@@ -284,7 +278,7 @@ test "a backup stops being one at its first commit, and keeps its own backups" {
   _ = Backup.open("copy", original)
   var heir = Store.open_to_edit("copy")
   _ = Backup.open("second", heir)
-  _ = heir.seal(reading("KIL,0", 23).time)
+  _ = heir.seal_all()
   original.check_place_for_backup("copy")
   expect original.check_place_for_backup("second") fails NotItsBackup {}
 
@@ -299,7 +293,7 @@ test "a backup that's given a store's blocks has its bytes, and is still its bac
   blocks: Blocks = [[reading("KIL,3"), reading("MLO,1")], [reading("KIL,1")]]
   for block in blocks { _ = store.add(block) }
   id = store.catalog.open[0].id
-  if is_sealed { _ = store.seal(reading("KIL,0", 23).time) }
+  if is_sealed { _ = store.seal_all() }
 
   var spare = Backup.open("copy", store)
   spare.add(Map.of_pairs([(id.start, blocks)]), if is_sealed { Set.of([id]) } else { Set() })
@@ -339,9 +333,9 @@ type Order = by_station | by_time | shuffled
 const batch_size = 64
 const each_station = 2 * batch_size
 
-fn backlog(stations: Size, order: Order) -> List<List<Reading>> {
+fn batches_from(stations: Size, order: Order) -> List<List<Reading>> {
   var all = List.filled_by(each_station * stations, n => {
-    reading("S{n / each_station},{n % each_station}", hour: n % each_station / batch_size)
+    reading("S{n / each_station},{n % each_station}", "0{n % each_station / batch_size}:30")
   })
 
   match order {
@@ -364,31 +358,31 @@ test "however a backlog was loaded and is resent, the store is read only a few t
   (loaded, resent, is_sealed) = (each(Order.all), each(Order.all), each(false, true))
   stations = each(10, 40)
   var first = open_store()
-  for batch in backlog(stations, loaded) { _ = first.add(batch) }
-  if is_sealed { _ = first.seal(reading("KIL,0", 23).time) }
+  for batch in batches_from(stations, loaded) { _ = first.add(batch) }
+  if is_sealed { _ = first.seal_all() }
 
   var second = open_store()
   second.ledger = Ledger(capacity: 0)
   before = bytes_read()
-  for batch in backlog(stations, resent) {
+  for batch in batches_from(stations, resent) {
     expect second.add(batch).all(verdict => verdict is :duplicate)
   }
 
   expect bytes_read() - before <= 8 * second.files().sum(file => file.segment.size)
 }
 
-data Resend { station: Few, number: Few, hour: Few }
+data Resend { station: UpToSeven, number: UpToSeven, hour: UpToSeven }
 data Visit { by_first: Bool, batch: List<Resend>, then_seal: Bool, then_pause: Bool }
 
 test "runs that shelve segments which grow and are sealed still judge as a plain map does" (
   visits: List<Visit>,
-  room: Few,
+  room: UpToSeven,
 ) {
   var first = open_store(), second = open_store(), kept = Map<Identity, Reading>()
   second.ledger = Ledger(capacity: 0, shelf: Shelf(capacity: room))
   for visit in visits {
     edit store = if visit.by_first { first } else { second }
-    batch = visit.batch.map(sent => reading("S{sent.station},{sent.number}", sent.hour % 2))
+    batch = visit.batch.map(sent => reading("S{sent.station},{sent.number}", "0{sent.hour % 2}:30"))
     var expected = List<Verdict>()
     for sent in batch {
       expected.push(match kept.get(sent.identity()) {
@@ -400,7 +394,7 @@ test "runs that shelve segments which grow and are sealed still judge as a plain
     }
 
     expect store.add(batch) == expected
-    if visit.then_seal and batch.size < 3 { _ = store.seal(reading("KIL,0", 23).time) }
+    if visit.then_seal and batch.size < 3 { _ = store.seal_all() }
     if visit.then_pause { _ = tasks.sleep(20s) }
 
     // The next batch has only the shelf and the files to go by.
@@ -415,11 +409,11 @@ test "a run keeps only mixed blocks that it comes back to, up to its capacity, a
   (order, capacity, most) =
     each((Order.by_time, 9999, 1024), (Order.by_time, 1, 512), (Order.by_station, 9999, 0))
   var first = open_store()
-  for batch in backlog(8, order) { _ = first.add(batch) }
+  for batch in batches_from(8, order) { _ = first.add(batch) }
 
   var second = open_store()
   second.ledger = Ledger(shelf: Shelf(capacity))
-  for at, batch in backlog(8, :by_station) {
+  for at, batch in batches_from(8, :by_station) {
     expect second.add(batch).all(verdict => verdict is :duplicate)
     if at < 4 { expect second.ledger.shelf.size == 0 }
   }
