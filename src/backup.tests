@@ -1,3 +1,4 @@
+// Tests of the backup command.
 import codec
 import server/scenarios { CommandResult, check_concurrent, run_command, start_command }
 import ./samples { line }

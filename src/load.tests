@@ -1,4 +1,4 @@
-// These tests run loads by the real main, on a simulated machine.
+// Tests of the load command.
 import file_details
 import sim
 import server/scenarios { CommandResult, becomes_true, run_command, start_command }
@@ -7,6 +7,102 @@ import ./scenes {
   Station, all_lines, backlog, error, files_in, output_of, remove_folder, run_without_change,
   with_busy_store, with_store,
 }
+
+test "load answers each reading, and reports a conflict with both versions" with scenarios {
+  with_store(() => {
+    scenarios.write_file("in", line("KIL,1", "06:10") + line("KIL,3", "07:30"))
+    expect output_of("load db in") == "KIL,1,stored\nKIL,3,stored\n"
+
+    resend = line("KIL,3", "07:30") + line("KIL,1", "08:10", 2) + line("KIL,2", "06:20")
+    expect run_command("load db", input: resend) == CommandResult {
+      exit_code: 1,
+      stdout: "KIL,3,duplicate\nKIL,1,conflict\nKIL,2,stored\n",
+      stderr: "tremor: line 2: refused KIL,1,2027-01-06T08:10:00Z,2 and kept KIL,1,2027-01-06T06:10:00Z,1\n"
+        + "tremor: 1 stored, 1 duplicate, 1 in conflict, 0 malformed\n",
+    }
+
+    expect output_of("status db").lines() == [
+      "span 1h0m0s",
+      "2027-01-06T060000Z.partition open 2 readings",
+      "2027-01-06T070000Z.partition open 1 reading",
+    ]
+  })
+}
+
+test "a malformed or unfinished line is refused, and the rest are stored" with scenarios {
+  with_store(() => {
+    from_windows = "\u{feff}KIL,1,2027-01-06T06:00:00Z,1\r\n\r\n"
+    input = from_windows + "KIL,2\n" + line("KIL,3", "06:30") + "KIL,4,2027-01-06T06:40:00Z,12"
+    expect run_command("load db -", input: input) == CommandResult {
+      exit_code: 1,
+      stdout: "KIL,1,stored\nKIL,3,stored\n",
+      stderr: "tremor: line 3: expected STATION,SEQUENCE,TIME,VALUE\n"
+        + "tremor: line 5: the line has no newline, so it may be cut short\n"
+        + "tremor: 2 stored, 0 duplicate, 0 in conflict, 2 malformed\n",
+    }
+
+    expect output_of("load db", "") == ""
+  })
+}
+
+// An empty file and a full one, both saved with marks and then joined, begin like this.
+test "a resend after two byte-order marks is a duplicate" with scenarios {
+  with_store(() => {
+    sent = line("KIL,1", "06:10")
+    expect output_of("load db", sent + "\u{feff}\u{feff}" + sent)
+      == "KIL,1,stored\nKIL,1,duplicate\n"
+    expect output_of("query db") == sent
+  })
+}
+
+table Padding | characters: Str {
+  space       | " "
+  tab         | "\t"
+  blank_line  | "\r\n"
+  mark        | "\u{feff}"
+}
+
+test "no padding before a line changes its reading" (padding: List<Padding>) with scenarios {
+  with_store(() => {
+    sent = line("KIL,1", "06:10")
+    padded = padding.map(piece => piece.characters).join("") + sent
+    expect output_of("load db", padded + sent) == "KIL,1,stored\nKIL,1,duplicate\n"
+    expect output_of("query db") == sent
+  })
+}
+
+test "a sender that pauses is answered, and holds up no other load" with scenarios {
+  with_store(() => {
+    live = start_command("load db")
+    live.type_text(line("KIL,1", "06:10") + "KIL,2,2027-01")
+    expect becomes_true(1s, () => live.stdout() == "KIL,1,stored\n")
+    expect output_of("load db", line("KIL,2", "06:20")) == "KIL,2,stored\n"
+
+    live.type_text("-06T06:20:00Z,1\n")
+    live.close_input()
+    expect live.wait_for_exit(1s) == 0
+    expect live.stdout() == "KIL,1,stored\nKIL,2,duplicate\n"
+  })
+}
+
+test "messages count lines from the start of the input, and not of a batch" with scenarios {
+  with_store(() => {
+    live = start_command("load db")
+    live.type_text(line("KIL,1", "06:10") + "\n")
+    expect becomes_true(1s, () => live.stdout() == "KIL,1,stored\n")
+
+    live.type_text("KIL,2\n" + line("KIL,1", "06:10", 2))
+    live.close_input()
+    expect live.wait_for_exit(1s) == 1
+    expect live.stderr().lines() == [
+      "tremor: line 3: expected STATION,SEQUENCE,TIME,VALUE",
+      "tremor: line 4: refused KIL,1,2027-01-06T06:10:00Z,2 and kept KIL,1,2027-01-06T06:10:00Z,1",
+      "tremor: 1 stored, 0 duplicate, 1 in conflict, 1 malformed",
+    ]
+  })
+}
+
+// Answers in ranges
 
 // A line for each of these numbers, from the station KIL.
 fn numbered(numbers: [u64], value: Int = 1) -> Text {

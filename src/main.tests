@@ -5,166 +5,18 @@ import server/scenarios {
 }
 import ./samples { UpToFive, line }
 import ./scenes {
-  Harm, Sent, Station, all_files, all_lines, backlog, error, harm, model_query, not_its_backup,
-  on_machine, open_lines, output_of, remove_folder, run_without_change, seal_all, sealed_line,
-  store_files, time_at, with_busy_store, with_store,
+  Harm, Sent, Station, all_files, all_lines, backlog, error, expect_refused, harm, model_query,
+  not_its_backup, on_machine, open_lines, output_of, remove_folder, run_without_change, seal_all,
+  sealed_line, store_files, time_at, with_busy_store, with_store,
 }
 
 import system { FakeDisk }
-
-test "init fixes the span, and can be run again" with scenarios {
-  on_machine(() => {
-    for _ in 0..2 { expect run_command("init db --span 10m") == CommandResult {} }
-    expect run_command("init db") == error(2, "that store exists, with a span of 10m0s")
-    expect output_of("status db") == "span 10m0s\n"
-    for span in ["0s", "1500ms", "-1h"] {
-      expect run_command("init other --span={span}").exit_code == 2
-    }
-  })
-}
 
 test "a folder that isn't a store is refused" with scenarios {
   on_machine(() => {
     expect run_command("status db") == error(2, "\"db\": no such file or folder")
     scenarios.write_file("db/notes.txt", "")
     expect run_command("status db") == error(2, "that folder has no store. Create one with init")
-  })
-}
-
-test "whatever fails, init makes a whole store or none" with scenarios {
-  on_machine(() => {
-    scenarios.write_file("db/notes.txt", "")
-    check_all_or_nothing("init db", reads: ["status db"])
-  })
-}
-
-test "of two inits at once, one decides the span" with scenarios {
-  on_machine(() => check_concurrent("init db", "init db --span 1m", reads: ["status db"]))
-}
-
-test "load answers each reading, and reports a conflict with both versions" with scenarios {
-  with_store(() => {
-    scenarios.write_file("in", line("KIL,1", "06:10") + line("KIL,3", "07:30"))
-    expect output_of("load db in") == "KIL,1,stored\nKIL,3,stored\n"
-
-    resend = line("KIL,3", "07:30") + line("KIL,1", "08:10", 2) + line("KIL,2", "06:20")
-    expect run_command("load db", input: resend) == CommandResult {
-      exit_code: 1,
-      stdout: "KIL,3,duplicate\nKIL,1,conflict\nKIL,2,stored\n",
-      stderr: "tremor: line 2: refused KIL,1,2027-01-06T08:10:00Z,2 and kept KIL,1,2027-01-06T06:10:00Z,1\n"
-        + "tremor: 1 stored, 1 duplicate, 1 in conflict, 0 malformed\n",
-    }
-
-    expect output_of("status db").lines() == [
-      "span 1h0m0s",
-      "2027-01-06T060000Z.partition open 2 readings",
-      "2027-01-06T070000Z.partition open 1 reading",
-    ]
-  })
-}
-
-test "a malformed or unfinished line is refused, and the rest are stored" with scenarios {
-  with_store(() => {
-    from_windows = "\u{feff}KIL,1,2027-01-06T06:00:00Z,1\r\n\r\n"
-    input = from_windows + "KIL,2\n" + line("KIL,3", "06:30") + "KIL,4,2027-01-06T06:40:00Z,12"
-    expect run_command("load db -", input: input) == CommandResult {
-      exit_code: 1,
-      stdout: "KIL,1,stored\nKIL,3,stored\n",
-      stderr: "tremor: line 3: expected STATION,SEQUENCE,TIME,VALUE\n"
-        + "tremor: line 5: the line has no newline, so it may be cut short\n"
-        + "tremor: 2 stored, 0 duplicate, 0 in conflict, 2 malformed\n",
-    }
-
-    expect output_of("load db", "") == ""
-  })
-}
-
-// An empty file and a full one, both saved with marks and then joined, begin like this.
-test "a resend after two byte-order marks is a duplicate" with scenarios {
-  with_store(() => {
-    sent = line("KIL,1", "06:10")
-    expect output_of("load db", sent + "\u{feff}\u{feff}" + sent)
-      == "KIL,1,stored\nKIL,1,duplicate\n"
-    expect output_of("query db") == sent
-  })
-}
-
-table Padding | characters: Str {
-  space       | " "
-  tab         | "\t"
-  blank_line  | "\r\n"
-  mark        | "\u{feff}"
-}
-
-test "no padding before a line changes its reading" (padding: List<Padding>) with scenarios {
-  with_store(() => {
-    sent = line("KIL,1", "06:10")
-    padded = padding.map(piece => piece.characters).join("") + sent
-    expect output_of("load db", padded + sent) == "KIL,1,stored\nKIL,1,duplicate\n"
-    expect output_of("query db") == sent
-  })
-}
-
-test "a sender that pauses is answered, and holds up no other load" with scenarios {
-  with_store(() => {
-    live = start_command("load db")
-    live.type_text(line("KIL,1", "06:10") + "KIL,2,2027-01")
-    expect becomes_true(1s, () => live.stdout() == "KIL,1,stored\n")
-    expect output_of("load db", line("KIL,2", "06:20")) == "KIL,2,stored\n"
-
-    live.type_text("-06T06:20:00Z,1\n")
-    live.close_input()
-    expect live.wait_for_exit(1s) == 0
-    expect live.stdout() == "KIL,1,stored\nKIL,2,duplicate\n"
-  })
-}
-
-test "messages count lines from the start of the input, and not of a batch" with scenarios {
-  with_store(() => {
-    live = start_command("load db")
-    live.type_text(line("KIL,1", "06:10") + "\n")
-    expect becomes_true(1s, () => live.stdout() == "KIL,1,stored\n")
-
-    live.type_text("KIL,2\n" + line("KIL,1", "06:10", 2))
-    live.close_input()
-    expect live.wait_for_exit(1s) == 1
-    expect live.stderr().lines() == [
-      "tremor: line 3: expected STATION,SEQUENCE,TIME,VALUE",
-      "tremor: line 4: refused KIL,1,2027-01-06T06:10:00Z,2 and kept KIL,1,2027-01-06T06:10:00Z,1",
-      "tremor: 1 stored, 0 duplicate, 1 in conflict, 1 malformed",
-    ]
-  })
-}
-
-test "query gives a half-open range in time order, with ties by station and number" with scenarios {
-  with_store(() => {
-    lines = [
-      line("MLO,7", "05:59"),
-      line("KIL,9", "06:00"),
-      line("KIL,10", "06:00"),
-      line("MLO,1", "06:00"),
-      line("KIL,2", "06:59"),
-      line("KIL,1", "07:00"),
-    ]
-
-    _ = output_of("load db", lines.reversed().join(""))
-    expect output_of("query db") == lines.join("")
-    expect output_of("query db --from 2027-01-06T06:00:00Z --to 2027-01-06T07:00:00Z")
-      == lines[1..5].join("")
-    expect output_of("query db --from 2027-01-06T06:00:00.000000001Z") == lines[4..].join("")
-    expect output_of("query db --to 2027-01-06T07:00:00.000000001Z") == lines.join("")
-    expect output_of("query db --station MLO") == lines[0] + lines[3]
-    expect output_of("query db --station AHU") == ""
-    expect run_command("query db --from 2027-01-06T07:00:00Z --to 2027-01-06T06:00:00Z").exit_code
-      == 2
-  })
-}
-
-test "a query of two stations is refused, and doesn't drop one" with scenarios {
-  stations = each("KIL --station UWE", "KIL,UWE")
-  with_store(() => {
-    _ = output_of("load db", line("KIL,1", "06:10") + line("UWE,1", "06:05"))
-    expect_refused("query db --station {stations}", "--station")
   })
 }
 
@@ -191,103 +43,6 @@ test "each option that takes a value is refused if it's given twice" with scenar
 
     expect tried == ["--span", "--before", "--from", "--to", "--station"]
     expect output_of("load db --ranges --ranges", sealed_line) == "KIL,5,duplicate\n"
-  })
-}
-
-test "a query takes just the names that a load can store" with scenarios {
-  odd = each(
-    "",
-    "é",
-    "-",
-    ",",
-    " ",
-    "\t",
-    "\"",
-    "\u{7f}",
-    "\u{a0}",
-    "\u{feff}",
-    "\u{202e}",
-    "\u{10fe80}",
-  )
-  name = each("{odd}", "{odd}KIL", "K{odd}IL", "KIL{odd}")
-  with_store(() => {
-    sent = line("{name},1", "06:10")
-    _ = output_of("init empty")
-    _ = run_command("load db", input: sent)
-    if output_of("query db") == sent {
-      expect output_of("query db '--station={name}'") == sent
-      expect output_of("query empty '--station={name}'") == ""
-    } else {
-      expect_refused("query db '--station={name}'", "--station")
-    }
-  })
-}
-
-fn expect_refused(arguments: Str, option: Str) {
-  result = run_without_change(arguments)
-  expect result.exit_code == 2 and result.stdout == ""
-  expect result.stderr.lines()[0].contains(option)
-}
-
-test "a reader that goes away ends a query with 141" with scenarios {
-  with_store(() => {
-    _ = output_of("load db", line("KIL,1", "06:00"))
-    process = start_command("query db")
-    process.close_output()
-    expect process.wait_for_exit(1m) == 141
-  })
-}
-
-test "late readings go to correction segments, and the partition stays as it was" with scenarios {
-  with_store(() => {
-    lines = List.filled_by(5, n => line("KIL,{n}", "06:{n}0"))
-    _ = output_of("load db", lines[4] + lines[1])
-    expect output_of(seal_all) == "2027-01-06T060000Z.partition sealed 2 readings\n"
-    partition = "db/sealed/2027-01-06T060000Z.partition"
-    sealed = scenarios.read_file_bytes(partition) else panic("the partition was sealed")
-
-    expect output_of("load db", lines[1] + lines[3]) == "KIL,1,duplicate\nKIL,3,stored\n"
-    expect output_of("load db", lines[0]) == "KIL,0,stored\n"
-    expect output_of(seal_all) == "2027-01-06T060000Z.correction-1 sealed 2 readings\n"
-    expect output_of("load db", lines[2] + lines[3]) == "KIL,2,stored\nKIL,3,duplicate\n"
-
-    expect output_of("query db") == lines.join("")
-    expect scenarios.read_file_bytes(partition) == sealed
-    expect scenarios.read_file_bytes("db/open/2027-01-06T060000Z.partition") is none
-    expect output_of("status db").lines()[1..] == [
-      "2027-01-06T060000Z.partition sealed 2 readings",
-      "2027-01-06T060000Z.correction-1 sealed 2 readings",
-      "2027-01-06T060000Z.correction-2 open 1 reading",
-    ]
-  })
-}
-
-test "a span is sealed only once it has ended, by the clock unless a time is given" with scenarios {
-  with_store(() => {
-    _ = output_of("load db", "A,1,2000-01-01T00:30:00Z,1\nA,2,9000-01-01T00:30:00Z,1\n")
-    expect output_of("seal db") == "2000-01-01T000000Z.partition sealed 1 reading\n"
-    expect output_of("seal db --before 9000-01-01T00:59:59.999999999Z") == ""
-    expect output_of("seal db --before 9000-01-01T01:00:00Z")
-      == "9000-01-01T000000Z.partition sealed 1 reading\n"
-  })
-}
-
-test "a store keeps to the span that it was given, before and after a seal" with scenarios {
-  on_machine(() => {
-    _ = output_of("init db --span 10m")
-    _ = output_of("load db", line("KIL,1", "06:15") + line("KIL,2", "06:25"))
-    expect output_of("seal db --before 2027-01-06T06:29:59Z")
-      == "2027-01-06T061000Z.partition sealed 1 reading\n"
-
-    _ = output_of("load db", line("KIL,3", "06:19"))
-    expect output_of("status db").lines() == [
-      "span 10m0s",
-      "2027-01-06T061000Z.partition sealed 1 reading",
-      "2027-01-06T061000Z.correction-1 open 1 reading",
-      "2027-01-06T062000Z.partition open 1 reading",
-    ]
-
-    expect output_of("verify db") == "ok: 3 readings\n"
   })
 }
 
@@ -643,13 +398,6 @@ test "a head from before a sealed file was made is damage, and not an emptier st
       expect run_command(command, input: sealed_line)
         == error(3, "head is damaged: it doesn't list sealed/2027-01-06T060000Z.partition")
     }
-  })
-}
-
-test "init doesn't start afresh in a store that has lost its head" with scenarios {
-  with_busy_store(() => {
-    harm("head", :remove)
-    expect run_command("init db") == error(3, "head is damaged: it's missing")
   })
 }
 

@@ -1,3 +1,4 @@
+// Tests of the repair command.
 import server/scenarios {
   CommandResult, becomes_true, check_concurrent, run_command, start_command,
 }

@@ -145,4 +145,11 @@ pub fn run_without_change(arguments: Str) -> CommandResult {
   result
 }
 
+// Expects the command line to be refused, in a message that names the option.
+pub fn expect_refused(arguments: Str, option: Str) {
+  result = run_without_change(arguments)
+  expect result.exit_code == 2 and result.stdout == ""
+  expect result.stderr.lines()[0].contains(option)
+}
+
 pub const not_its_backup = "that folder isn't a backup of this store"
