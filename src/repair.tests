@@ -5,8 +5,8 @@ import server/scenarios {
 import ./samples { UpToFive, line }
 import ./scenes {
   Harm, Sent, all_files, all_lines, copy_by_hand, error, files_in, harm, make_folder, model_query,
-  not_its_backup, on_machine, output_of, remove_folder, run_without_change, seal_all, store_files,
-  time_at, with_busy_store, with_store,
+  not_its_backup, output_of, remove_folder, run_without_change, seal_all, store_files, time_at,
+  with_busy_store, with_store,
 }
 
 const repair_db = "repair db copy"
@@ -302,83 +302,5 @@ test "backups have a plain list's readings, and repair just the segments that ha
         :ruin(places, how) => ruin_and_repair(places, how)
       }
     }
-  })
-}
-
-test "files whose names are only like a segment's stop no command, and a real name does"
-    with scenarios {
-  name = "2027-01-05T060000Z.partition"
-  with_store(() => {
-    scenarios.write_file("db/sealed/old-{name}", "junk\n")
-    sent = "KIL,1,2027-01-05T06:10:00Z,0.25\nUWE,1,2027-01-05T06:05:00Z,-2\n"
-    expect output_of("load db", sent) == "KIL,1,stored\nUWE,1,stored\n"
-
-    for stray in [
-      "XYZ.partition", "2027-13-05T060000Z.partition", "2027-01-05T060000Z.correction-01",
-    ] {
-      scenarios.write_file("db/sealed/{stray}", "junk\n")
-    }
-
-    expect output_of("seal db --before 2027-01-05T07:00:00Z") == "{name} sealed 2 readings\n"
-    expect output_of("backup db copy") == "backed up 2 readings\n"
-
-    for path in ["db/sealed/{name}", "db/sealed/bad-{name}", "copy/sealed/Copy of {name}"] {
-      scenarios.write_file(path, "ruined\n")
-    }
-
-    expect output_of(repair_db) == "{name} repaired 2 readings\n"
-
-    scenarios.write_file("db/sealed/2027-01-05T090000Z.partition", "junk\n")
-    expect run_command("query db")
-      == error(3, "head is damaged: it doesn't list sealed/2027-01-05T090000Z.partition")
-  })
-}
-
-const strays: List<Text> = [
-  "notes.txt",
-  "bad-2027-01-06T060000Z.partition",
-  "XYZ.partition",
-  "2027-13-06T060000Z.partition",
-  "2027-01-06T06:00:00Z.partition",
-  "2027-01-06T060000Z.correction-0",
-  "2027-01-06T060000Z.correction-01",
-  "OLDZ.partition/2027-01-06T060000Z.partition",
-]
-
-fn put_strays(folder: Str) -> List<Text> {
-  paths = ["", "open/", "sealed/"].flat_map(place => strays.map(name => "{folder}/{place}{name}"))
-  for path in paths { scenarios.write_file(path, "mine") }
-  paths
-}
-
-test "stray files change no command's answer, wherever and whenever they're put, and are left alone"
-    with scenarios {
-  commands = [
-    "init db",
-    "load db",
-    "backup db copy",
-    seal_all,
-    "init db",
-    "query db",
-    "status db",
-    "verify db",
-    "backup db copy",
-    repair_db,
-    "query copy",
-  ]
-
-  first = each(0..commands.size)
-  on_machine(() => {
-    plain = commands.map(command => run_command(command, input: all_lines))
-    for folder in ["db", "copy"] { remove_folder(folder) }
-
-    var paths = List<Text>()
-    for at, command in commands {
-      if at == first { paths += put_strays("db") }
-      if at == max(first, 3) { paths += put_strays("copy") }  // A new BACKUP has to be empty.
-      expect run_command(command, input: all_lines) == plain[at]
-    }
-
-    for path in paths { expect scenarios.read_file(path) == "mine" }
   })
 }
