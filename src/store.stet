@@ -3,7 +3,7 @@
 // The head says which files there are, and how many bytes of each count. A change first syncs its
 // bytes beyond those sizes, and is committed by replacing the head. So whatever a crash leaves half
 // written is outside the store, and there's no log to replay.
-part judging, sealing, copying, mending
+part head, adding, judging, sealing, copying, mending
 
 import bytes { Bytes }
 import file_trees
@@ -20,21 +20,6 @@ import ./shelf { FileId }
 
 const head_name = "head"
 const seals_name = "seals"
-
-// Sealed segments are listed in the seals file, so that the head stays small as the store grows.
-data Head {
-  span: Span,
-  open: List<Segment> = [],
-  seals_size: Size = 0,
-  lineage: Lineage = Lineage {},
-}
-
-Head is Bytes { is_saved = true }
-
-// A store gets its id when it's first backed up. These are in the head so that they move with the
-// folder, and so that the very commit that changes a backup also stops it from being one.
-data Lineage { id: StoreId? = none, backup_of: StoreId? = none }
-data StoreId { random: List<u8> }
 
 pub type Store {
   pub readonly path: Path,
@@ -159,21 +144,6 @@ fn Store.has_other_seals(self) -> Bool {
     and not named.is_same_file(held.stat())
 }
 
-// Returns the head that commits a change.
-fn Store.next_head(self, open: [Segment], seals_size: Size) -> Head {
-  // A store never loses its backups, and a backup that a load or a seal changes is one no longer.
-  claim result.lineage.id == @lineage.id
-  claim result.lineage.backup_of == if @stays_backup { @lineage.backup_of } else { none }
-
-  lineage = if @stays_backup { @lineage } else { Lineage { id: @lineage.id } }
-  Head { span: @catalog.span, open, seals_size, lineage }
-}
-
-// True if the head has the span that was found on the disk, so that saving it changes no span.
-spec fn keeps_span(saved: Head) -> Bool {
-  any read_head(_) returned found { found.span == saved.span }
-}
-
 // Returns true if the path still leads to the open folder, so that others will see what's written.
 fn Store.is_in_place(self) -> Bool {
   io.stat(@path) is some(named) and @folder.stat() is some(held) and named.is_same_file(held)
@@ -197,121 +167,6 @@ fn is_unfinished_head(name: Str) -> Bool {
   name.starts_with(".{head_name}.") and file_trees.is_unfinished(name)
 }
 
-// Stores the batch's new readings, all or none. When it returns, every verdict is durable.
-pub fn Store.add(edit self, batch: [Reading]) -> List<Verdict> {
-  claim if succeeds { io.Folder.sync returned _ and append never failed }
-  claim if succeeds {
-    after append(_, _) returned _ { save_head returned _ }
-  }
-
-  claim if succeeds { result.size == batch.size }
-
-  // The verdicts are this batch's, and its fresh readings have been committed.
-  claim if succeeds {
-    any Store.judge(_, _, judged) returned judgment {
-      judged == batch
-        and judgment.verdicts == result
-        and any filing.plan(_, planned) returned additions {
-          planned == judgment.fresh
-            and any Store.commit(_, committed) returned _ { identical(committed, additions) }
-        }
-    }
-  }
-
-  // It's judged under the lock, against what's committed by then.
-  claim before Store.refresh(_) { io.Folder.lock returned _ }
-  claim before Store.judge(_, _, _) { Store.refresh returned _ }
-
-  claim before save_head(_, saved) { keeps_span(saved) }
-
-  // No reading is stored or called a duplicate until its span's files have been checked.
-  claim before Store.commit(_, _) { Store.check_spans returned _ }
-  claim if succeeds {
-    every Store.check_spans(_, starts) returned _ {
-      every at in 0..batch.size {
-        result[at] is :conflict(_) or starts.has(catalog.span_start(@catalog.span, batch[at].time))
-      }
-    }
-  }
-
-  // The ledger that the next batch gets knows only readings that were read or committed.
-  claim every disk: OnDisk {
-    if (old @ledger).agrees_with(disk) and blocks_agree_with(disk) and commits_agree_with(disk) {
-      @ledger.agrees_with(disk)
-    }
-  }
-
-  _lock = @folder.lock()
-  @recover()
-
-  // The ledger is put back only after the commit, so it never knows a reading that wasn't stored.
-  var ledger = replace(edit @ledger, Ledger())
-  judgment = @judge(edit ledger, batch)
-  @check_spans(acknowledged_spans(@catalog.span, batch, judgment.verdicts))
-  additions = filing.plan(@catalog, judgment.fresh)
-  @commit(additions)
-  count_additions(edit ledger, additions)
-  prove every next in judgment.fresh {
-    any addition in additions { addition.readings.has(next) }
-  }
-
-  prove every next in judgment.fresh { ledger.has_counted(next.identity()) }
-  prove ledger.is_settled()
-  ledger.end_batch()
-  @ledger = ledger
-  judgment.verdicts
-}
-
-spec fn commits_agree_with(disk: OnDisk) -> Bool {
-  every Store.commit(_, additions) returned _ {
-    every addition in additions {
-      every next in addition.readings { disk.of(addition.segment.id).has(next) }
-    }
-  }
-}
-
-// Appends each addition to its file, and then saves a head that lists them all.
-fn Store.commit(edit self, additions: [Addition]) {
-  // No write can land on bytes that the catalog counts.
-  proved require additions.all_distinct(addition => addition.segment.id.start)
-  proved require every addition in additions { addition.continues(@catalog) }
-
-  claim if succeeds and not additions.is_empty() { save_head returned _ }
-  claim before save_head(_, head) {
-    every addition in additions {
-      head.open.has(addition.segment)
-        and any append(_, draft) returned _ { draft == addition.draft }
-    }
-  }
-
-  // Nothing else is written, and nothing that was committed is dropped.
-  claim before append(_, draft) { additions.any(addition => addition.draft == draft) }
-  claim before save_head(_, head) {
-    head.span == old @catalog.span
-      and head.seals_size == old @seals_size
-      and every segment in old @catalog.open {
-        head.open.has(segment) or additions.any(addition => addition.segment.id == segment.id)
-      }
-  }
-
-  if additions.is_empty() { return }
-
-  // The catalog changes only after the commit, so it never lists what a failed batch wrote.
-  var next = Catalog { span: @catalog.span, open: @catalog.open }
-  for done, addition in additions {
-    invariant every i in 0..done { next.open.has(additions[i].segment) }
-    invariant every i in 0..done {
-      any append(_, draft) returned _ { draft == additions[i].draft }
-    }
-
-    append(@folder, addition.draft)
-    next.put_open(addition.segment)
-  }
-
-  save_head(@folder, @next_head(next.open, @seals_size))
-  @catalog.open = next.open
-}
-
 // Every change starts with this, once it has the lock.
 fn Store.recover(edit self) {
   claim identical(@ledger, old @ledger)
@@ -324,50 +179,6 @@ fn Store.recover(edit self) {
   @folder.sync()
   @refresh()
   @finish_seals()
-}
-
-// Returns the start of each span that has a reading to be acknowledged.
-fn acknowledged_spans(span: Span, batch: [Reading], verdicts: [Verdict]) -> Set<Timestamp> {
-  require verdicts.size == batch.size
-  claim every at in 0..batch.size {
-    verdicts[at] is :conflict(_) or result.has(catalog.span_start(span, batch[at].time))
-  }
-
-  var starts = Set<Timestamp>()
-  for at, verdict in verdicts {
-    if verdict is not :conflict(_) { starts.add(catalog.span_start(span, batch[at].time)) }
-  }
-
-  starts
-}
-
-// Fails if a query of a span that begins at one of `starts` would meet damage.
-fn Store.check_spans(edit self, starts: Set<Timestamp>) {
-  claim if succeeds {
-    (@seals_size == 0 or Inspector.check(name: "seals", size: @seals_size) returned _)
-      and have_been_checked(:open, @catalog.open, starts)
-      and have_been_checked(:sealed, @catalog.sealed, starts)
-  }
-
-  if @seals_size > 0 { @inspector.check(@folder, seals_name, @seals_size) }
-  for segment in @catalog.open {
-    if starts.has(segment.id.start) {
-      @inspector.check(@folder, State.open.file_name(segment.id), segment.size)
-    }
-  }
-
-  for segment in @catalog.sealed {
-    if starts.has(segment.id.start) {
-      @inspector.check(@folder, State.sealed.file_name(segment.id), segment.size)
-    }
-  }
-}
-
-spec fn have_been_checked(state: State, segments: [Segment], starts: Set<Timestamp>) -> Bool {
-  every segment in segments {
-    not starts.has(segment.id.start)
-      or Inspector.check(name: state.file_name(segment.id), size: segment.size) returned _
-  }
 }
 
 // A segment, and the state that it was in when the catalog was read.
@@ -434,29 +245,6 @@ fn append(folder: io.Folder, draft: Draft) {
   file.sync()
 }
 
-fn read_head(folder: io.Folder) -> Head {
-  var reader = frames.Reader.open(folder, head_name)
-  reader.read_value<Head>()
-}
-
 fn open_seals(folder: io.Folder, head: Head) -> io.File? {
   if head.seals_size == 0 { none } else { folder.open(seals_name) }
-}
-
-fn read_seals(folder: io.Folder, start: Size, end: Size) -> List<Segment> {
-  if start >= end { return [] }  // There's no file before the first seal.
-  var reader = frames.Reader.open(folder, seals_name, start, end), sealed = List<Segment>()
-  while not reader.is_done() { sealed.push(reader.read_value<Segment>()) }
-  sealed
-}
-
-fn save_head(folder: io.Folder, head: Head) {
-  claim if succeeds { io.Folder.save(durable: true) returned _ }
-  claim before io.Folder.save(_, name, saved, _, _) {
-    name == "head" and frames.spells(saved, head)
-  }
-
-  var draft = Draft(head_name)
-  draft.add(bytes.encode(head))
-  folder.save(head_name, draft.bytes)
 }
