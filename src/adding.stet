@@ -140,15 +140,9 @@ fn Store.check_spans(edit self, starts: Set<Timestamp>) {
   }
 
   if @seals_size > 0 { @inspector.check(@folder, seals_name, @seals_size) }
-  for segment in @catalog.open {
-    if starts.has(segment.id.start) {
-      @inspector.check(@folder, State.open.file_name(segment.id), segment.size)
-    }
-  }
-
-  for segment in @catalog.sealed {
-    if starts.has(segment.id.start) {
-      @inspector.check(@folder, State.sealed.file_name(segment.id), segment.size)
+  for file in @catalog.files() {
+    if starts.has(file.segment.id.start) {
+      @inspector.check(@folder, file.name(), file.segment.size)
     }
   }
 }

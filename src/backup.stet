@@ -2,11 +2,11 @@
 // reads the original as a query does, with no lock.
 import io
 import time { Timestamp }
-import ./catalog { SegmentId }
+import ./catalog { SegmentFile, SegmentId }
 import ./filing { Blocks }
 import ./reading { Reading }
 import ./segment_file { Query, Source }
-import ./store { Backup, SegmentFile, Store }
+import ./store { Backup, Store }
 import ./verify { blaming }
 
 // Segments share a commit until they come to this many bytes.
@@ -40,14 +40,14 @@ pub fn back_up(from: Path, to: Path) -> Int {
   blaming(from, () => original.settle())
   check_is_behind(backup.store, original)
   blaming(to, () => catch_up(edit backup, original))
-  backup.store.files().sum(file => file.segment.count())
+  backup.store.files_by_time().sum(file => file.segment.count())
 }
 
 // Fails unless adding and sealing readings can make the backup just like the original. That's
 // always so unless a folder or a head has been copied by hand.
 fn check_is_behind(backup: Store, original: Store) {
   originals = original.files_by_id()
-  for kept in backup.files() {
+  for kept in backup.files_by_time() {
     id = kept.segment.id
     current = originals.get(id) else fail Refusal.ahead(id)
     is_complete = current.state == :sealed and current.segment.count() == kept.segment.count()
@@ -73,10 +73,7 @@ fn catch_up(edit backup: Backup, original: Store) {
   backup.recover()
   for batch in batches(outdated(backup.store, original)) {
     var spans = Map<Timestamp, Blocks>(), to_seal = Set<SegmentId>()
-    open = Map.of(
-      backup.store.catalog.open,
-      segment => (segment.id, SegmentFile { state: :open, segment }),
-    )
+    open = Map.of(backup.store.catalog.open, segment => (segment.id, segment.file(:open)))
     for file in batch {
       id = file.segment.id
       kept = if open.get(id) is some(begun) { readings_of(backup.store, begun) } else { Set() }
@@ -96,7 +93,7 @@ fn outdated(backup: Store, original: Store) -> List<SegmentFile> {
   from original
 
   kept_files = backup.files_by_id()
-  original.files().filter(file => {
+  original.files_by_time().filter(file => {
     kept = kept_files.get(file.segment.id) else return true
     kept.state != file.state or kept.segment.stations != file.segment.stations
   })

@@ -68,7 +68,7 @@ test "batches end at their size, and keep a correction apart from its partition"
   start = Timestamp.from_nanos(0)
   segments =
     [1, 0, 0, 0].map(number => catalog.Segment { id: SegmentId { start, number }, size: 5 })
-  files = segments.map(segment => SegmentFile { state: :sealed, segment })
+  files = segments.map(segment => segment.file(:sealed))
   expect batches(files, max_bytes: 10).map(batch => batch.map(file => file.segment.id.number))
     == [[0, 0], [0], [1]]
 }

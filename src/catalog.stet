@@ -111,8 +111,26 @@ pub fn Segment.record(edit self, reading: Reading) {
   holding.count += 1
 }
 
+// Each state has a folder of that name.
+pub type State = open | sealed
+
+pub fn State.file_name(self, id: SegmentId) -> Text { "{@name}/{id}" }
+
+// A segment's file, as a catalog lists it. A seal may have moved it since the catalog was read.
+pub data SegmentFile { state: State, segment: read Segment }
+
+pub fn Segment.file(self, state: State) -> SegmentFile { SegmentFile { state, segment: self } }
+
+// Its name in the store's folder, such as open/2027-01-06T060000Z.partition.
+pub fn SegmentFile.name(self) -> Text { @state.file_name(@segment.id) }
+
 // A span has at most one open segment, which takes its new readings.
 pub data Catalog { span: Span, open: List<Segment> = [], sealed: List<Segment> = [] }
+
+// Returns the open files, and then the sealed ones.
+pub fn Catalog.files(self) -> List<SegmentFile> {
+  @open.map(segment => segment.file(:open)) + @sealed.map(segment => segment.file(:sealed))
+}
 
 // The readings that each segment's file has. Claims about the store are made for every such value.
 pub spec data OnDisk { segments: SpecMap<SegmentId, List<Reading>> }

@@ -2,10 +2,10 @@
 part proofs/filing
 
 import time { Timestamp }
-import ./catalog { Catalog, Segment, span_start }
+import ./catalog { Catalog, Segment, State, span_start }
 import ./frames { Draft }
 import ./reading { Reading }
-import ./segment_file { State }
+import ./segment_file
 
 // Readings for one open segment. `segment` is its entry in the catalog once the draft is written.
 pub type Addition {

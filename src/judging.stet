@@ -97,17 +97,10 @@ fn Store.recall(self, edit ledger: Ledger, wanted: Wanted) {
   }
 
   ledger.shelf.forget_idle(Clock.monotonic())
-  recall_segments(@folder, :open, @catalog.open, edit ledger, wanted)
-  recall_segments(@folder, :sealed, @catalog.sealed, edit ledger, wanted)
+  recall_files(@folder, @catalog.files(), edit ledger, wanted)
 }
 
-fn recall_segments(
-  folder: io.Folder,
-  state: State,
-  segments: [Segment],
-  edit ledger: Ledger,
-  wanted: Wanted,
-) {
+fn recall_files(folder: io.Folder, files: [SegmentFile], edit ledger: Ledger, wanted: Wanted) {
   proved require ledger.is_settled()
   claim ledger.is_settled() and ledger.extends(old ledger)
   claim every disk: OnDisk {
@@ -116,26 +109,26 @@ fn recall_segments(
 
   claim every disk: OnDisk {
     if succeeds and (old ledger).agrees_with(disk) and blocks_agree_with(disk) {
-      every segment in segments {
-        if segment.describes(disk.of(segment.id)) {
-          knows_wanted(ledger, wanted, disk.of(segment.id))
+      every file in files {
+        if file.segment.describes(disk.of(file.segment.id)) {
+          knows_wanted(ledger, wanted, disk.of(file.segment.id))
         }
       }
     }
   }
 
-  for segment in segments {
-    stations = ledger.stations_to_recall(segment, wanted)
+  for file in files {
+    stations = ledger.stations_to_recall(file.segment, wanted)
     if stations.is_empty() { continue }
-    source = Source.open(folder, state, segment)
-    match ledger.shelf.visit(file_of(source), Clock.monotonic()) {
+    source = Source.open(folder, file)
+    match ledger.shelf.visit(file, Clock.monotonic()) {
       none => recall_stations(source, stations, edit ledger)
-      some(sorted_end) => recall_by_shelf(source, sorted_end, stations, edit ledger)
+      some(sorted_end) => recall_by_shelf(file, source, sorted_end, stations, edit ledger)
     }
 
     // With fewer readings than the catalog lists, a resend could pass for a new reading.
-    if not ledger.stations_to_recall(segment, wanted).is_empty() {
-      fail segment_file.mismatch(state, segment.id)
+    if not ledger.stations_to_recall(file.segment, wanted).is_empty() {
+      fail segment_file.mismatch(file)
     }
   }
 }
@@ -159,22 +152,20 @@ fn recall_stations(take source: Source, stations: Set<Text>, edit ledger: Ledger
   }
 }
 
-fn file_of(source: Source) -> FileId { FileId { segment: source.segment.id, state: source.state } }
-
 // Does the same, but reads only the stations' own blocks and those that the shelf hasn't seen.
 fn recall_by_shelf(
+  file: SegmentFile,
   take source: Source,
   sorted_end: Size,
   stations: Set<Text>,
   edit ledger: Ledger,
 ) {
-  proved require ledger.is_settled()
+  proved require ledger.is_settled() and source.segment.id == file.segment.id
   claim ledger.is_settled() and ledger.extends(old ledger)
   claim every disk: OnDisk {
     if (old ledger).agrees_with(disk) and blocks_agree_with(disk) { ledger.agrees_with(disk) }
   }
 
-  file = file_of(source)
   source.seek(sorted_end)
   while not source.is_done() {
     block = source.read_block()
@@ -182,10 +173,10 @@ fn recall_by_shelf(
   }
 
   for station in stations {
-    for next in ledger.shelf.kept(file, station) { ledger.recall(file.segment, next) }
+    for next in ledger.shelf.kept(file, station) { ledger.recall(file.segment.id, next) }
     for start in ledger.shelf.own_blocks(file, station) {
       source.seek(start)
-      for next in source.read_block() { ledger.recall(file.segment, next) }
+      for next in source.read_block() { ledger.recall(file.segment.id, next) }
     }
   }
 }

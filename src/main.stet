@@ -174,7 +174,7 @@ fn repair(path: Path, backup_path: Path) {
 fn status(store: Store) {
   io.with_stdout(print => {
     print("span {span_text(store.catalog.span)}\n")
-    for file in store.files() { print(describe(file.segment, file.state.name)) }
+    for file in store.files_by_time() { print(describe(file.segment, file.state.name)) }
   })
 }
 

@@ -7,9 +7,7 @@ pub data Repair { segment: Segment, obstacle: Text? }
 
 // True if the name is that of a segment's file which has failed its check.
 pub spec fn was_found_damaged(name: Str) -> Bool {
-  (any is_sound(_, state, segment) returned answer {
-    not answer and name == state.file_name(segment.id)
-  })
+  (any is_sound(_, file) returned answer { not answer and name == file.name() })
     or any has_damaged_copy(_, open) returned answer {
       answer and name == State.sealed.file_name(open.id)
     }
@@ -27,11 +25,11 @@ pub fn Store.mend(edit self, backup: Store) -> List<Repair> {
   ]
   claim before io.Folder.save(_, name, _, _, _) { was_found_damaged(name) }
   claim before io.Folder.save(folder, _, _, _, _) { folder.name == old @folder.name }
-  claim before is_sound(_, _, _) { Store.refresh returned _ }
+  claim before is_sound(_, _) { Store.refresh returned _ }
   claim before Store.refresh(_) { io.Folder.lock returned _ }
 
   var suspects = Set<SegmentId>()
-  for file in @files() {
+  for file in @files_by_time() {
     @source(file).check(_ => {}) catch Damaged(_) { suspects.add(file.segment.id) }
     if file.state == :open and has_damaged_copy(@folder, file.segment) {
       suspects.add(file.segment.id)
@@ -50,9 +48,9 @@ pub fn Store.mend(edit self, backup: Store) -> List<Repair> {
   @settle()
   spares = backup.files_by_id()
   var repairs = List<Repair>()
-  for file in @files() {
+  for file in @files_by_time() {
     if not suspects.has(file.segment.id) { continue }
-    is_damaged = not is_sound(@folder, file.state, file.segment)
+    is_damaged = not is_sound(@folder, file)
     is_copy_damaged = file.state == :open and has_damaged_copy(@folder, file.segment)
     if not is_damaged and not is_copy_damaged { continue }
     draft = replacement(file, backup, spares) catch obstacle {
@@ -72,18 +70,21 @@ pub fn Store.mend(edit self, backup: Store) -> List<Repair> {
   repairs
 }
 
-fn is_sound(folder: io.Folder, state: State, segment: Segment) -> Bool {
-  Source.open(folder, state, segment).check(_ => {}) catch Damaged(_) { return false }
+fn is_sound(folder: io.Folder, file: SegmentFile) -> Bool {
+  Source.open(folder, file).check(_ => {}) catch Damaged(_) { return false }
   true
 }
 
 // Returns true if a seal that was cut off left a copy, which has since been damaged or cut short.
 // One that reads back with more readings or other ones isn't damaged, and mustn't be replaced.
 fn has_damaged_copy(folder: io.Folder, open: Segment) -> Bool {
-  name = State.sealed.file_name(open.id)
+  name = open.file(:sealed).name()
   if not folder.exists(name) { return false }
   copied = Segment { ..open, size: folder.open(name).size() }
-  found = Source.open(folder, :sealed, copied).select(Query {}) catch Damaged(_) { return true }
+  found = Source.open(folder, copied.file(:sealed)).select(Query {}) catch Damaged(_) {
+    return true
+  }
+
   found.size < open.count()
 }
 
@@ -94,13 +95,13 @@ Lacking is Shown {
 }
 
 fn replacement(file: SegmentFile, backup: Store, spares: Map<SegmentId, SegmentFile>) -> Draft {
-  claim if succeeds { result.name == file.state.file_name(file.segment.id) }
+  claim if succeeds { result.name == file.name() }
 
   id = file.segment.id
   spare = spares.get(id) else fail Lacking { id }
   var blocks = first_blocks(backup.source(spare), file.segment.count())
   if file.state == :sealed { blocks = [in_time_order(blocks)] }
-  rebuild(file.segment, file.state, blocks) else fail Lacking { id }
+  rebuild(file, blocks) else fail Lacking { id }
 }
 
 // Checks the whole file. If it's open, its readings are in the order that they arrived, so blocks
@@ -119,24 +120,24 @@ fn first_blocks(take source: Source, count: Int) -> Blocks {
 spec fn joined(blocks: [List<Reading>]) -> [Reading] { blocks.flat_map(block => block) }
 
 // Returns the file that these blocks make, unless the catalog lists something else.
-fn rebuild(listed: Segment, state: State, blocks: Blocks) -> Draft? {
+fn rebuild(listed: SegmentFile, blocks: Blocks) -> Draft? {
   claim if result is some(file) {
-    file.name == state.file_name(listed.id)
-      and file.bytes.size == listed.size
+    file.name == listed.name()
+      and file.bytes.size == listed.segment.size
       and segment_file.holds(file.bytes, joined(blocks))
   }
 
-  var rebuilt = Segment { id: listed.id }, draft = Draft(state.file_name(listed.id))
+  var rebuilt = Segment { id: listed.segment.id }, draft = Draft(listed.name())
   proof segment_file.holds_nothing()
   for done, block in blocks {
     invariant segment_file.holds(draft.bytes, joined(blocks[..done]))
 
-    more = segment_file.extend(edit rebuilt, state, block)
+    more = segment_file.extend(edit rebuilt, listed.state, block)
     proof segment_file.holds_both(draft.bytes, joined(blocks[..done]), more.bytes, block)
     draft.join(more)
   }
 
-  if rebuilt == listed { draft } else { none }
+  if rebuilt == listed.segment { draft } else { none }
 }
 
 // Returns the readings as a seal writes them.

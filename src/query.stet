@@ -2,10 +2,10 @@
 part proofs/query
 
 import io
-import ./catalog { OnDisk, Segment, Span }
+import ./catalog { OnDisk, Segment, SegmentFile, Span }
 import ./reading { Reading }
 import ./segment_file { Query, Source }
-import ./store { SegmentFile, Store }
+import ./store { Store }
 
 // True if each file that was read gave its matching readings, as `Source.select` claims to.
 spec fn reads_agree_with(disk: OnDisk) -> Bool {
@@ -39,14 +39,14 @@ pub fn print(store: Store, query: Query) -> ProofOnly<List<Reading>> {
   claim every disk: OnDisk {
     if succeeds
         and reads_agree_with(disk)
-        and are_filed_rightly(store.files(), store.catalog.span, disk) {
+        and are_filed_rightly(store.files_by_time(), store.catalog.span, disk) {
       is_in_time_order(result) and every next: Reading {
-        result.count_of(next) == times_wanted(next, query, store.files(), disk)
+        result.count_of(next) == times_wanted(next, query, store.files_by_time(), disk)
       }
     }
   }
 
-  files = store.files()
+  files = store.files_by_time()
   var done = 0
   spec var shown: List<Reading> = []
   while done < files.size {

@@ -67,7 +67,7 @@ fn Store.seal_segments(edit self, due: [Segment]) -> Sealed {
   }
 
   @commit_seals(segments)
-  for segment in segments { @folder.remove(State.open.file_name(segment.id)) }
+  for segment in segments { @folder.remove(segment.file(:open).name()) }
   segments.sort_by(segment => segment.id.start)
   Sealed { segments, damage }
 }
@@ -101,8 +101,8 @@ fn Store.finish_seals(edit self) {
     if not copied.has("{sealed.id}") { continue }
 
     // The commit may be from long ago, and the open file may now be the only sound one.
-    Source.open(@folder, :sealed, sealed).check(_ => {})
-    @folder.remove(State.open.file_name(sealed.id))
+    Source.open(@folder, sealed.file(:sealed)).check(_ => {})
+    @folder.remove(sealed.file(:open).name())
   }
 }
 
@@ -146,10 +146,11 @@ fn sealed_draft(folder: io.Folder, open: Segment) -> Draft {
     }
   }
 
-  var readings = Source.open(folder, :open, open).select(Query {}), sealed = Segment { id: open.id }
+  var readings = Source.open(folder, open.file(:open)).select(Query {})
+  var sealed = Segment { id: open.id }
   reading.sort_by_time(edit readings)
   draft = segment_file.extend(edit sealed, :sealed, readings)
-  if sealed.stations != open.stations { fail segment_file.mismatch(:open, open.id) }
+  if sealed.stations != open.stations { fail segment_file.mismatch(open.file(:open)) }
   draft
 }
 
@@ -162,7 +163,7 @@ fn check_sealed_copy(folder: io.Folder, open: Segment, draft: Draft) -> Segment 
   }
 
   sealed = Segment { ..open, size: draft.end() }
-  Source.open(folder, :sealed, sealed).check(_ => {})
+  Source.open(folder, sealed.file(:sealed)).check(_ => {})
   sealed
 }
 

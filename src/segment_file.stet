@@ -5,7 +5,7 @@ part proofs/segment_file
 import bytes { Bytes }
 import io
 import time { Timestamp }
-import ./catalog { OnDisk, Segment, SegmentId }
+import ./catalog { OnDisk, Segment, SegmentFile, SegmentId, State }
 import ./frames { Damaged, Draft }
 import ./reading { Reading }
 
@@ -54,11 +54,6 @@ spec fn Layout.describes(self, contents: [u8], readings: [Reading]) -> Bool {
 pub spec fn holds(contents: [u8], readings: [Reading]) -> Bool {
   any layout: Layout { layout.describes(contents, readings) }
 }
-
-// Each state has a folder of that name.
-pub type State = open | sealed
-
-pub fn State.file_name(self, id: SegmentId) -> Text { "{@name}/{id}" }
 
 // The times from `from` up to but not including `to`. One that's none sets no limit.
 pub data TimeRange { from: Timestamp? = none, to: Timestamp? = none }
@@ -175,17 +170,17 @@ spec fn Source.has_layout(self, contents: [u8], layout: Layout) -> Bool {
     and layout.describes(contents[..@reader.end], readings_of(layout.blocks))
 }
 
-pub fn Source.open(folder: io.Folder, state: State, segment: Segment) -> Source {
+pub fn Source.open(folder: io.Folder, file: SegmentFile) -> Source {
   claim if succeeds {
-    result.reader.file.name == folder.name_of(state.file_name(segment.id))
+    result.reader.file.name == folder.name_of(file.name())
       and result.reader.at == 0
-      and result.reader.end == segment.size
-      and identical(result.segment, segment)
-      and result.state == state
+      and result.reader.end == file.segment.size
+      and identical(result.segment, file.segment)
+      and result.state == file.state
   }
 
-  reader = frames.Reader.open(folder, state.file_name(segment.id), end: segment.size)
-  Source { segment, state, reader }
+  reader = frames.Reader.open(folder, file.name(), end: file.segment.size)
+  Source { segment: file.segment, state: file.state, reader }
 }
 
 pub fn Source.is_done(self) -> Bool { @reader.is_done() }
@@ -294,7 +289,7 @@ pub fn Source.check<E>(take self, visit: fn([Reading]) fails E) {
     visit(block)
   }
 
-  if found.stations != @segment.stations { fail mismatch(@state, @segment.id) }
+  if found.stations != @segment.stations { fail mismatch(@segment.file(@state)) }
 }
 
 // Returns the committed bytes, without checking them.
@@ -302,9 +297,6 @@ pub fn Source.bytes(self) -> List<u8> {
   @reader.file.read_exact(0, @reader.end) else fail @reader.damaged("it's cut short")
 }
 
-pub fn mismatch(state: State, id: SegmentId) -> Damaged {
-  Damaged {
-    file: state.file_name(id),
-    problem: "it doesn't hold the readings that the catalog lists",
-  }
+pub fn mismatch(file: SegmentFile) -> Damaged {
+  Damaged { file: file.name(), problem: "it doesn't hold the readings that the catalog lists" }
 }

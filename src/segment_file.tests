@@ -18,9 +18,9 @@ fn write_and_scan(batches: [List<Reading>], range: TimeRange) -> List<Reading> {
   contents = batches.flat_map(batch => extend(edit segment, :open, batch).bytes)
   folder = io.Folder.open_or_create("store")
   folder.make_folders("open")
-  folder.save(State.open.file_name(segment.id), contents)
+  folder.save(segment.file(:open).name(), contents)
 
-  Source.open(folder, :open, segment).select(Query { range })
+  Source.open(folder, segment.file(:open)).select(Query { range })
 }
 
 test "a scan gives just the readings in its range" (times: List<List<u8>>, from: u8?, to: u8?) {

@@ -1,8 +1,7 @@
 // Sorts out by station the segments that a load keeps coming back to. Without that, stations that
 // resend one after another would each have it read all the others' readings. It uses no ports.
-import ./catalog { OnDisk, SegmentId }
+import ./catalog { OnDisk, SegmentFile, SegmentId, State }
 import ./reading { Contents, Reading }
-import ./segment_file { State }
 
 // Sorting a file out costs about as much as reading it twice, so a few resends don't call for it.
 const plain_visits = 2
@@ -11,9 +10,14 @@ const plain_visits = 2
 const keep_for = 1m
 
 // `size` is how many readings it keeps, at 32 bytes each. At `capacity` it takes on no more files.
-pub type Shelf { files: Map<FileId, Sorted> = Map(), pub readonly size: Int = 0, capacity: Size }
+pub type Shelf {
+  files: Map<(SegmentId, State), Sorted> = Map(),
+  pub readonly size: Int = 0,
+  capacity: Size,
+}
 
-pub data FileId { segment: SegmentId, state: State }
+// A segment's entry changes as its file grows, so that can't be the key.
+fn key(file: SegmentFile) -> (SegmentId, State) { (file.segment.id, file.state) }
 
 // What's in a file's first `end` bytes. A file only grows, so this can only be incomplete.
 data Sorted {
@@ -43,7 +47,7 @@ spec fn Sorted.is_within(self, held: [Reading]) -> Bool {
 
 // True if each reading that's kept really is in its segment.
 pub spec fn Shelf.agrees_with(self, disk: OnDisk) -> Bool {
-  every file, sorted in @files { sorted.is_within(disk.of(file.segment)) }
+  every (id, _), sorted in @files { sorted.is_within(disk.of(id)) }
 }
 
 pub fn Shelf.new(capacity: Size = 50_000_000) -> Shelf { Shelf { capacity } }
@@ -59,12 +63,12 @@ pub fn Shelf.forget_idle(edit self, now: MonotonicTime) {
 }
 
 // Notes that a file is needed. Returns how far it's sorted out, or none if it's to be read plainly.
-pub fn Shelf.visit(edit self, file: FileId, now: MonotonicTime) -> Size? {
+pub fn Shelf.visit(edit self, file: SegmentFile, now: MonotonicTime) -> Size? {
   claim every disk: OnDisk {
     if (old self).agrees_with(disk) { @agrees_with(disk) }
   }
 
-  edit sorted = @files.get_or_insert(file, Sorted { last_visit: now })
+  edit sorted = @files.get_or_insert(key(file), Sorted { last_visit: now })
   sorted.visits += 1
   sorted.last_visit = now
   is_worth_it = sorted.visits > plain_visits and @size < @capacity
@@ -72,14 +76,14 @@ pub fn Shelf.visit(edit self, file: FileId, now: MonotonicTime) -> Size? {
 }
 
 // Sorts out a visited file's next block, which ends at `end`.
-pub fn Shelf.add(edit self, file: FileId, block: [Reading], end: Size) {
+pub fn Shelf.add(edit self, file: SegmentFile, block: [Reading], end: Size) {
   claim every disk: OnDisk {
-    if (old self).agrees_with(disk) and every next in block { disk.of(file.segment).has(next) } {
+    if (old self).agrees_with(disk) and every next in block { disk.of(file.segment.id).has(next) } {
       @agrees_with(disk)
     }
   }
 
-  edit sorted = @files[file]
+  edit sorted = @files[key(file)]
   if block.first() is some(first) and block.all(next => next.station == first.station) {
     sorted.own_blocks.get_or_insert(first.station, []).push(sorted.end)
   } else {
@@ -116,18 +120,18 @@ fn Sorted.keep(edit self, block: [Reading]) {
 }
 
 // Returns where a visited file's blocks begin that have only this station's readings.
-pub fn Shelf.own_blocks(self, file: FileId, station: Str) -> List<Size> {
-  @files[file].own_blocks.get(station) else []
+pub fn Shelf.own_blocks(self, file: SegmentFile, station: Str) -> List<Size> {
+  @files[key(file)].own_blocks.get(station) else []
 }
 
 // Returns the station's readings from the file's other blocks.
-pub fn Shelf.kept(self, file: FileId, station: Str) -> List<Reading> {
+pub fn Shelf.kept(self, file: SegmentFile, station: Str) -> List<Reading> {
   claim every disk: OnDisk {
     if @agrees_with(disk) {
-      every next in result { disk.of(file.segment).has(next) }
+      every next in result { disk.of(file.segment.id).has(next) }
     }
   }
 
-  list = @files[file].kept.get(station) else return []
+  list = @files[key(file)].kept.get(station) else return []
   list.map(kept => kept.reading(station))
 }

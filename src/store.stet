@@ -9,14 +9,13 @@ import bytes { Bytes }
 import file_trees
 import io
 import time { Timestamp }
-import ./catalog { Catalog, OnDisk, Segment, SegmentId, Span }
+import ./catalog { Catalog, OnDisk, Segment, SegmentFile, SegmentId, Span, State }
 import ./filing { Addition, Blocks }
 import ./frames { Damaged, Draft }
 import ./inspector { Inspector }
 import ./ledger { Judgment, Ledger, Verdict, Wanted }
 import ./reading { Identity, Reading }
-import ./segment_file { Query, Source, State, blocks_agree_with }
-import ./shelf { FileId }
+import ./segment_file { Query, Source, blocks_agree_with }
 
 const head_name = "head"
 const seals_name = "seals"
@@ -181,11 +180,8 @@ fn Store.recover(edit self) {
   @finish_seals()
 }
 
-// A segment, and the state that it was in when the catalog was read.
-pub data SegmentFile { state: State, segment: read Segment }
-
-// Returns all the segments by time, with each partition before its corrections.
-pub fn Store.files(self) -> List<SegmentFile> {
+// Returns all the segments' files, with each partition before its corrections.
+pub fn Store.files_by_time(self) -> List<SegmentFile> {
   claim is_permutation(
     result.map(file => file.segment.id),
     (@catalog.open + @catalog.sealed).map(segment => segment.id),
@@ -201,16 +197,13 @@ pub fn Store.files(self) -> List<SegmentFile> {
     every i in 0..j { result[i].segment.id.start <= result[j].segment.id.start }
   }
 
-  var files = List<SegmentFile>()
-  for segment in @catalog.open { files.push(SegmentFile { state: :open, segment }) }
-  for segment in @catalog.sealed { files.push(SegmentFile { state: :sealed, segment }) }
-
+  var files = @catalog.files()
   files.sort_by(file => (file.segment.id.start, file.segment.id.number))
   files
 }
 
 pub fn Store.files_by_id(self) -> Map<SegmentId, SegmentFile> {
-  Map.of(@files(), file => (file.segment.id, file))
+  Map.of(@files_by_time(), file => (file.segment.id, file))
 }
 
 // Opens a segment's file. Readers take no lock, so that a slow one holds up no writer. If the
@@ -218,10 +211,10 @@ pub fn Store.files_by_id(self) -> Map<SegmentId, SegmentFile> {
 pub fn Store.source(self, file: SegmentFile) -> Source {
   claim if succeeds { result.segment.id == file.segment.id }
 
-  Source.open(@folder, file.state, file.segment) catch Damaged(damage) {
+  Source.open(@folder, file) catch Damaged(damage) {
     sealed_since = read_seals(@folder, @seals_size, read_head(@folder).seals_size)
     sealed = sealed_since.first_where(segment => segment.id == file.segment.id) else fail damage
-    Source.open(@folder, :sealed, sealed)
+    Source.open(@folder, sealed.file(:sealed))
   }
 }
 

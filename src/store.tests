@@ -246,7 +246,7 @@ test "however folders are moved, a run acknowledges just what the store at its p
 }
 
 fn Store.has(self, wanted: Reading) -> Bool {
-  @files().any(file => @source(file).select(Query {}).has(wanted))
+  @files_by_time().any(file => @source(file).select(Query {}).has(wanted))
 }
 
 test "a head with a right checksum that can't be decoded is damage" {
@@ -368,7 +368,7 @@ test "however a backlog was loaded and is resent, the store is read only a few t
     expect second.add(batch).all(verdict => verdict is :duplicate)
   }
 
-  expect bytes_read() - before <= 8 * second.files().sum(file => file.segment.size)
+  expect bytes_read() - before <= 8 * second.files_by_time().sum(file => file.segment.size)
 }
 
 data Resend { station: UpToSeven, number: UpToSeven, hour: UpToSeven }

@@ -1,14 +1,13 @@
 // The verify command: reads every file in full, and looks for what should never be there.
-import ./catalog
+import ./catalog { SegmentFile, State }
 import ./frames { Damaged }
-import ./segment_file { State }
-import ./store { SegmentFile, Store }
+import ./store { Store }
 
 pub data Findings { readings: Int, problems: List<Text> }
 
 pub fn verify(store: Store) -> Findings {
   var numbers = Map<Text, List<u64>>(), problems = List<Text>()
-  for file in store.files() {
+  for file in store.files_by_time() {
     check_file(store, file, edit numbers) catch Damaged(damage) { problems.push("{damage}") }
   }
 
@@ -48,11 +47,10 @@ pub fn check(path: Path) {
 
 // Adds the sequence number of each of the file's readings to its station's list.
 fn check_file(store: Store, file: SegmentFile, edit numbers: Map<Text, List<u64>>) {
-  id = file.segment.id
   store.source(file).check(
     block => for reading in block {
-      if catalog.span_start(store.catalog.span, reading.time) != id.start {
-        fail Damaged { file: file.state.file_name(id), problem: "{reading} is outside its span" }
+      if catalog.span_start(store.catalog.span, reading.time) != file.segment.id.start {
+        fail Damaged { file: file.name(), problem: "{reading} is outside its span" }
       }
 
       numbers.get_or_insert(reading.station, []).push(reading.sequence)
