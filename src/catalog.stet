@@ -52,17 +52,17 @@ pub SegmentId is Shown {
   }
 }
 
-// Returns true if the whole name is one that a segment could have, in a store of any span.
-pub fn is_segment_name(name: Str) -> Bool { id_in(name) is some(id) and "{id}" == name }
-
-// Returns the only id whose name this could be. It lets some other spellings through.
-fn id_in(name: Str) -> SegmentId? {
+// Returns none unless the whole name is one that a segment could have, in a store of any span.
+pub fn SegmentId.from_name(name: Str) -> SegmentId? {
   (stamp, some(kind)) = name.cut('.') else return none
   if stamp.size != "2027-01-06T060000Z".size or not stamp.is_ascii() { return none }
   start = Timestamp.parse("{stamp[..13]}:{stamp[13..15]}:{stamp[15..]}") catch _ { return none }
   digits = kind.strip_prefix("correction-") else "0"
-  SegmentId { start, number: try Size.of(try digits.to_int()) }
+  id = SegmentId { start, number: try Size.of(try digits.to_int()) }
+  if "{id}" == name { id } else { none }  // Parsing alone lets some other spellings through.
 }
+
+fn is_segment_name(name: Str) -> Bool { SegmentId.from_name(name) is not none }
 
 // What a segment has from one station. There may be gaps between the lowest and highest numbers.
 pub data Holding { lowest: u64, highest: u64, count: Size }

@@ -17,7 +17,7 @@ pub fn Backup.open(path: Path, original: Store) -> Backup {
   io.make_folders(path)
   folder = io.Folder.open_to_edit(path)
   lock = folder.lock()
-  if is_vacant(folder) {
+  if folders.is_vacant(folder) {
     lineage = Lineage { backup_of: original.id_or_new() }
     lay_out(folder, Head { span: original.catalog.span, lineage })
   }
@@ -44,7 +44,7 @@ pub fn Store.check_place_for_backup(self, path: Path) {
 
   if not io.exists(path) { return }
   folder = io.Folder.open_to_read(path)
-  if not is_vacant(folder) { @check_is_backup(folder) }
+  if not folders.is_vacant(folder) { @check_is_backup(folder) }
 }
 
 // Opens a backup of this store, in a way that can't change it.
@@ -63,7 +63,7 @@ pub fn Store.settle(edit self) {
 
 fn Store.check_is_backup(self, folder: io.Folder) {
   head = read_head(folder) catch Damaged(damage) {
-    if looks_like_store(folder) { fail damage }
+    if folders.is_clearly_store(folder) { fail damage }
     fail NotItsBackup {}
   }
 
@@ -93,18 +93,4 @@ fn Store.id_or_new(self) -> StoreId {
   head.lineage.id = id
   save_head(@folder, head)
   id
-}
-
-// Returns true if the folder has no more than `lay_out` leaves when it's cut off.
-fn is_vacant(folder: io.Folder) -> Bool {
-  folder.list_names().all(name => {
-    if State.from_name(name) is not none { return folder.list_names(name).is_empty() }
-    is_unfinished_head(name)
-  })
-}
-
-// Tells a store whose head is damaged from other people's files that have a store's names.
-fn looks_like_store(folder: io.Folder) -> Bool {
-  (folder.exists(head_name) and State.all.all(state => folder.exists(state.name)))
-    or has_segment_files(folder)
 }

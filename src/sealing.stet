@@ -85,20 +85,21 @@ fn Store.finish_seals(edit self) {
     check_sealed_copy never failed and append never failed and save_head never failed
   }
 
-  names = @folder.list_names("open").filter(name => catalog.is_segment_name(name))
-  copied = Set.of(names.filter(name => @folder.exists("sealed/{name}")))
+  copied = Set.of(folders.segments_in(@folder, :open).filter(id => @has_sealed_file(id)))
   if copied.is_empty() { return }
-  @folder.sync("sealed")  // Whoever named a copy may have been killed before syncing the name.
+
+  // Whoever named a copy may have been killed before syncing the name.
+  @folder.sync(State.sealed.name)
 
   var segments = List<Segment>()
   for segment in @catalog.open {
-    if not copied.has("{segment.id}") { continue }
+    if not copied.has(segment.id) { continue }
     segments.push(check_sealed_copy(@folder, segment, sealed_draft(@folder, segment)))
   }
 
   @commit_seals(segments)
   for sealed in @catalog.sealed {
-    if not copied.has("{sealed.id}") { continue }
+    if not copied.has(sealed.id) { continue }
 
     // The commit may be from long ago, and the open file may now be the only sound one.
     Source.open(@folder, sealed.file(:sealed)).check(_ => {})

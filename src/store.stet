@@ -1,4 +1,4 @@
-// A store's folder, and every write to it. README.md describes the files.
+// A store's folder, and every write to it. src/folders.stet describes the files.
 //
 // The head says which files there are, and how many bytes of each count. A change first syncs its
 // bytes beyond those sizes, and is committed by replacing the head. So whatever a crash leaves half
@@ -6,19 +6,16 @@
 part head, adding, judging, sealing, copying, mending
 
 import bytes { Bytes }
-import file_trees
 import io
 import time { Timestamp }
 import ./catalog { Catalog, OnDisk, Segment, SegmentFile, SegmentId, Span, State }
 import ./filing { Addition, Blocks }
+import ./folders { head_name, seals_name }
 import ./frames { Damaged, Draft }
 import ./inspector { Inspector }
 import ./ledger { Judgment, Ledger, Verdict, Wanted }
 import ./reading { Identity, Reading }
 import ./segment_file { Query, Source, blocks_agree_with }
-
-const head_name = "head"
-const seals_name = "seals"
 
 pub type Store {
   pub readonly path: Path,
@@ -40,7 +37,7 @@ pub fn create(path: Path, span: Span) {
   io.make_folders(path)
   folder = io.Folder.open_to_edit(path)
   _lock = folder.lock()
-  if has_store(folder) {
+  if folders.may_be_store(folder) {
     existing = read_head(folder).span
     if existing != span { fail Unusable.other_span(existing) }
     folder.sync()  // An earlier run may have been killed before it did so.
@@ -55,28 +52,16 @@ fn lay_out(folder: io.Folder, head: Head) {
   save_head(folder, head)
 }
 
-// A store that has lost its head is damaged, and mustn't be taken for a place to start a new one.
-fn has_store(folder: io.Folder) -> Bool {
-  folder.exists(head_name) or folder.exists(seals_name) or has_segment_files(folder)
-}
-
-fn has_segment_files(folder: io.Folder) -> Bool {
-  State.all.any(
-    state => folder.exists(state.name)
-      and folder.list_names(state.name).any(name => catalog.is_segment_name(name))
-  )
-}
-
 pub fn Store.open_to_read(path: Path) -> Store { Store.of(path, io.Folder.open_to_read(path)) }
 
 pub fn Store.open_to_edit(path: Path) -> Store { Store.of(path, io.Folder.open_to_edit(path)) }
 
 fn Store.of(path: Path, take folder: io.Folder) -> Store {
-  if not has_store(folder) { fail Unusable.no_store }
+  if not folders.may_be_store(folder) { fail Unusable.no_store }
 
   // A segment is in the head before it has a file in sealed/, and stays there. So a head that's
   // read after this listing has to know every name, even if a seal is running.
-  sealed_names = folder.list_names("sealed") catch io.Error { reason: :missing, .. } { [] }
+  sealed_names = folder.list_names(State.sealed.name) catch io.Error { reason: :missing, .. } { [] }
   head = read_head(folder)
   catalog = Catalog {
     span: head.span,
@@ -148,22 +133,11 @@ fn Store.is_in_place(self) -> Bool {
   io.stat(@path) is some(named) and @folder.stat() is some(held) and named.is_same_file(held)
 }
 
-// Returns true if the path leads to a file that a load may write, replace or remove. It goes by the
-// file's identity, since a link can give it any name.
+// Returns true if the path leads to one of this store's files that a load may change.
 pub fn Store.load_may_change(self, path: Path) -> Bool {
   claim never uses files except [files.read]
 
-  file = io.stat(path) else return false
-  at_top = @folder.list_names()
-    .filter(name => name == head_name or name == seals_name or is_unfinished_head(name))
-  in_open = @folder.list_names("open") catch io.Error { reason: :missing, .. } { [] }
-  segments = in_open.filter(name => catalog.is_segment_name(name)).map(name => "open/{name}")
-  (at_top + segments).any(name => @folder.stat(name) is some(own) and own.is_same_file(file))
-}
-
-// A crash can leave such a file, and the next save of the head removes it.
-fn is_unfinished_head(name: Str) -> Bool {
-  name.starts_with(".{head_name}.") and file_trees.is_unfinished(name)
+  folders.load_may_change(@folder, path)
 }
 
 // Every change starts with this, once it has the lock.
