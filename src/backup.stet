@@ -26,7 +26,7 @@ pub fn back_up(from: Path, to: Path) -> Int {
     verify.check(from) returned _ and verify.check(to) returned _ and check_is_behind returned _
   }
 
-  claim before Store.settle(_) { Backup.open returned _ }
+  claim before Store.refresh_and_sync(_) { Backup.open returned _ }
 
   var original = blaming(from, () => Store.open_to_edit(from))
   if io.is_within(to, from) { fail Refusal.inside_store }
@@ -37,7 +37,7 @@ pub fn back_up(from: Path, to: Path) -> Int {
   verify.check(to)
 
   // This comes after the backup is locked, so that no other run can have taken it further.
-  blaming(from, () => original.settle())
+  blaming(from, () => original.refresh_and_sync())
   check_is_behind(backup.store, original)
   blaming(to, () => catch_up(edit backup, original))
   backup.store.files_by_time().sum(file => file.segment.count())

@@ -54,13 +54,6 @@ pub fn Store.open_backup_to_read(self, path: Path) -> Store {
   Store.of(path, folder)
 }
 
-// Catches up with what has been committed, and makes that durable. Otherwise a power cut could take
-// a killed load's readings back from the store, and leave them in its backup.
-pub fn Store.settle(edit self) {
-  @refresh()
-  @folder.sync()
-}
-
 fn Store.check_is_backup(self, folder: io.Folder) {
   head = read_head(folder) catch Damaged(damage) {
     if folders.is_clearly_store(folder) { fail damage }
@@ -86,7 +79,8 @@ fn Store.id_or_new(self) -> StoreId {
 
   _lock = @folder.lock()
   @folder.sync()  // Whoever drew the id may have been killed before syncing the head's name.
-  var head = @own_head()
+  var head = read_head(@folder)
+  @check_same_span(head)
   if head.lineage.id is some(existing) { return existing }
 
   id = StoreId { random: Random.bytes(16) }

@@ -45,7 +45,7 @@ pub fn Store.mend(edit self, backup: Store) -> List<Repair> {
 
   // A suspect may have grown since, or been repaired and sealed, so each is looked at again.
   _lock = @folder.lock()
-  @settle()
+  @refresh_and_sync()
   spares = backup.files_by_id()
   var repairs = List<Repair>()
   for file in @files_by_time() {

@@ -3,7 +3,7 @@
 // The head says which files there are, and how many bytes of each count. A change first syncs its
 // bytes beyond those sizes, and is committed by replacing the head. So whatever a crash leaves half
 // written is outside the store, and there's no log to replay.
-part head, adding, judging, sealing, copying, mending
+part head, refreshing, adding, judging, sealing, copying, mending
 
 import bytes { Bytes }
 import io
@@ -22,7 +22,7 @@ pub type Store {
   folder: io.Folder,
   pub readonly catalog: Catalog,
   seals_size: Size,
-  seals: io.File?,  // kept open, so that no file that replaces it can get its identity
+  held_seals_file: io.File?,  // for `check_same_seals_file`
   lineage: Lineage,
   stays_backup: Bool = false,  // true only while a backup writes to it
   ledger: Ledger,
@@ -73,64 +73,17 @@ fn Store.of(path: Path, take folder: io.Folder) -> Store {
     fail Damaged { file: head_name, problem: "it doesn't list sealed/{name}" }
   }
 
-  seals = open_seals(folder, head)
+  held_seals_file = hold_seals_file(folder, head)
   Store {
     path,
     folder,
     catalog,
     seals_size: head.seals_size,
-    seals,
+    held_seals_file,
     lineage: head.lineage,
     ledger: Ledger(),
     inspector: Inspector(),
   }
-}
-
-// Catches up with what has been committed. The ledger relies on a store that only grows, so this
-// fails if the head has gone back, as when a copy is restored under a load that's running.
-fn Store.refresh(edit self) {
-  if not @is_in_place() {
-    fail Damaged { file: head_name, problem: "its folder has been moved" }
-  }
-
-  head = @own_head()
-  if @has_other_seals() {
-    fail Damaged { file: seals_name, problem: "another has replaced it" }
-  }
-
-  sealed_since = read_seals(@folder, @seals_size, head.seals_size)
-  if head.seals_size < @seals_size
-      or not catalog.has_only_grown(@catalog.open, head.open, sealed_since) {
-    fail Damaged { file: head_name, problem: "an older one has replaced it" }
-  }
-
-  if @seals is none { @seals = open_seals(@folder, head) }
-  @catalog.sealed.append(sealed_since)
-  @catalog.open = head.open
-  @seals_size = head.seals_size
-  @lineage = head.lineage
-}
-
-// Reads the head again, and fails if the folder now has a store with another span.
-fn Store.own_head(self) -> Head {
-  head = read_head(@folder)
-  if head.span != @catalog.span {
-    fail Damaged { file: head_name, problem: "one with another span has replaced it" }
-  }
-
-  head
-}
-
-// Each seal's entry is read only once, so the catalog can't follow a list that isn't the same file.
-fn Store.has_other_seals(self) -> Bool {
-  @seals is some(held)
-    and @folder.stat(seals_name) is some(named)
-    and not named.is_same_file(held.stat())
-}
-
-// Returns true if the path still leads to the open folder, so that others will see what's written.
-fn Store.is_in_place(self) -> Bool {
-  io.stat(@path) is some(named) and @folder.stat() is some(held) and named.is_same_file(held)
 }
 
 // Returns true if the path leads to one of this store's files that a load may change.
@@ -210,8 +163,4 @@ fn append(folder: io.Folder, draft: Draft) {
   file.resize(draft.start)
   file.write_at(draft.start, draft.bytes)
   file.sync()
-}
-
-fn open_seals(folder: io.Folder, head: Head) -> io.File? {
-  if head.seals_size == 0 { none } else { folder.open(seals_name) }
 }
