@@ -38,31 +38,28 @@ pub fn Store.add(edit self, batch: [Reading]) -> List<Verdict> {
     }
   }
 
-  // The ledger that the next batch gets knows only readings that were read or committed.
+  // The memory that the next batch gets has only readings that were read or committed.
   claim every disk: OnDisk {
-    if (old @ledger).agrees_with(disk) and blocks_agree_with(disk) and commits_agree_with(disk) {
-      @ledger.agrees_with(disk)
+    if (old @memory).agrees_with(disk) and blocks_agree_with(disk) and commits_agree_with(disk) {
+      @memory.agrees_with(disk)
     }
   }
 
   _lock = @folder.lock()
   @recover()
 
-  // The ledger is put back only after the commit, so it never knows a reading that wasn't stored.
-  var ledger = replace(edit @ledger, Ledger())
-  judgment = @judge(edit ledger, batch)
+  // The memory is put back only after the commit, so it never has a reading that wasn't stored.
+  var memory = replace(edit @memory, Memory())
+  judgment = @judge(edit memory, batch)
   @check_spans(acknowledged_spans(@catalog.span, batch, judgment.verdicts))
   additions = filing.plan(@catalog, judgment.fresh)
   @commit(additions)
-  count_additions(edit ledger, additions)
   prove every next in judgment.fresh {
     any addition in additions { addition.readings.has(next) }
   }
 
-  prove every next in judgment.fresh { ledger.has_counted(next.identity()) }
-  prove ledger.is_settled()
-  ledger.end_batch()
-  @ledger = ledger
+  memory.end_batch(additions)
+  @memory = memory
   judgment.verdicts
 }
 

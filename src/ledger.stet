@@ -4,7 +4,6 @@ part proofs/ledger
 
 import ./catalog { Holding, OnDisk, Segment, SegmentId }
 import ./reading { Contents, Identity, Reading }
-import ./shelf { Shelf }
 
 // A conflict holds what's stored under that identity, which stays as it is.
 pub type Verdict = stored | duplicate | conflict(Contents)
@@ -22,9 +21,6 @@ pub type Ledger {
 
   capacity: Size,
   size_before_batch: Size = 0,
-
-  // More that's been read, in less room. It outlasts what's known.
-  pub shelf: Shelf,
 }
   // The counts are of known readings, and none is counted twice.
   claim every segment: SegmentId {
@@ -66,27 +62,26 @@ pub spec fn Ledger.extends(self, earlier: Ledger) -> Bool {
   }
 }
 
-// True if each reading that's counted or on the shelf really is in its segment.
+// True if each reading that's counted really is in its segment.
 pub spec fn Ledger.agrees_with(self, disk: OnDisk) -> Bool {
-  @shelf.agrees_with(disk) and every filed in @counted { disk.of(filed.segment).has(filed.reading) }
+  every filed in @counted { disk.of(filed.segment).has(filed.reading) }
 }
 
-pub fn Ledger.new(capacity: Size = 1_000_000, take shelf: Shelf = Shelf()) -> Ledger {
+pub fn Ledger.new(capacity: Size = 1_000_000) -> Ledger {
   claim result.known.is_empty() and result.counted.is_empty()
 
-  Ledger { capacity, shelf }
+  Ledger { capacity }
 }
 
-// Forgets all it knows once that's more than the capacity, so that a load can run for months. The
-// capacity grows to twice what any batch has needed, or a shuffled backlog would have the same
-// segments read again for every batch.
-pub fn Ledger.end_batch(edit self) {
+// Called after each batch. Forgets all it knows once that's more than the capacity, so that a load
+// can run for months. The capacity grows to twice what any batch has needed, or a shuffled backlog
+// would have the same segments read again for every batch.
+pub fn Ledger.forget_if_full(edit self) {
   claim (identical(@known, old @known) and @counted == old @counted)
     or (@known.is_empty() and @counted.is_empty())
-  claim identical(@shelf, old @shelf)
 
   @capacity = max(@capacity, 2 * (@known.size - @size_before_batch))
-  if @known.size > @capacity { self = Ledger(@capacity, replace(edit @shelf, Shelf())) }
+  if @known.size > @capacity { self = Ledger(@capacity) }
   @size_before_batch = @known.size
 }
 
@@ -296,7 +291,7 @@ pub fn Ledger.count_all(edit self, segment: SegmentId, readings: [Reading]) {
   proved require readings.all_distinct(next => next.identity())
   proved require every next in readings { @knows(next) and not @has_counted(next.identity()) }
   claim @counted == old @counted + readings.map(reading => Filed { segment, reading })
-  claim identical(@known, old @known) and identical(@shelf, old @shelf)
+  claim identical(@known, old @known)
 
   for next in readings { @count(segment, next) }
 }

@@ -48,7 +48,7 @@ test "a ledger forgets past its capacity, but has room for twice the largest bat
   for count in [1, 1, 1, 1, 5, 5, 1] {
     _ = ledger.judge(List.filled_by(count, n => reading("KIL,{next + n}")))
     next += count
-    ledger.end_batch()
+    ledger.forget_if_full()
     sizes.push(ledger.known.size)
   }
 

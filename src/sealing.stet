@@ -74,7 +74,7 @@ fn Store.seal_segments(edit self, due: [Segment]) -> Sealed {
 
 // Takes steps 2 and 3 for each open file that has a sealed copy.
 fn Store.finish_seals(edit self) {
-  claim identical(@ledger, old @ledger)
+  claim identical(@memory, old @memory)
   claim before Store.commit_seals(_, copies) {
     every sealed in copies { is_copy_checked(sealed.id) }
   }

@@ -13,7 +13,8 @@ import ./filing { Addition, Blocks }
 import ./folders { head_name, seals_name }
 import ./frames { Damaged, Draft }
 import ./inspector { Inspector }
-import ./ledger { Judgment, Ledger, Verdict, Wanted }
+import ./ledger { Judgment, Verdict, Wanted }
+import ./memory { Memory }
 import ./reading { Identity, Reading }
 import ./segment_file { Query, Source, blocks_agree_with }
 
@@ -25,10 +26,10 @@ pub type Store {
   held_seals_file: io.File?,  // for `check_same_seals_file`
   lineage: Lineage,
   stays_backup: Bool = false,  // true only while a backup writes to it
-  ledger: Ledger,
+  memory: Memory,
   inspector: Inspector,
 }
-  claim @ledger.is_settled()
+  claim @memory.ledger.is_settled()
 
 pub type Unusable = no_store | other_span(Span)
 
@@ -81,7 +82,7 @@ fn Store.of(path: Path, take folder: io.Folder) -> Store {
     seals_size: head.seals_size,
     held_seals_file,
     lineage: head.lineage,
-    ledger: Ledger(),
+    memory: Memory(),
     inspector: Inspector(),
   }
 }
@@ -95,7 +96,7 @@ pub fn Store.load_may_change(self, path: Path) -> Bool {
 
 // Every change starts with this, once it has the lock.
 fn Store.recover(edit self) {
-  claim identical(@ledger, old @ledger)
+  claim identical(@memory, old @memory)
   claim if succeeds {
     io.Folder.sync returned _ and Store.refresh returned _ and append never failed
   }

@@ -2,6 +2,7 @@ import random
 import system { FakeDisk }
 import tasks
 import ./backup
+import ./ledger { Ledger }
 import ./samples { UpToSeven, reading }
 import ./shelf { Shelf }
 import ./verify
@@ -72,7 +73,7 @@ test "two runs that keep forgetting what's stored still judge as a plain map doe
   turns: List<Turn>,
 ) {
   var first = open_store(), second = open_store(), kept = Map<Int, Reading>()
-  (first.ledger, second.ledger) = (Ledger(capacity: 0), Ledger(capacity: 3))
+  (first.memory, second.memory) = (Memory(Ledger(capacity: 0)), Memory(Ledger(capacity: 3)))
   for turn in turns {
     edit store = if turn.by_first { first } else { second }
     sent = reading("KIL,{turn.number}", "0{turn.hour % 3}:30")
@@ -92,10 +93,10 @@ test "two runs that keep forgetting what's stored still judge as a plain map doe
 
 test "a run that goes on storing remembers no more than its ledger's capacity" {
   var store = open_store()
-  store.ledger = Ledger(capacity: 3)
+  store.memory = Memory(Ledger(capacity: 3))
   for number in 0..10 {
     _ = store.add([reading("KIL,{number}")])
-    expect store.ledger.known.size <= 3
+    expect store.memory.ledger.known.size <= 3
   }
 }
 
@@ -300,7 +301,7 @@ test "however a backlog was loaded and is resent, the store is read only a few t
   if is_sealed { _ = first.seal_all() }
 
   var second = open_store()
-  second.ledger = Ledger(capacity: 0)
+  second.memory = Memory(Ledger(capacity: 0))
   before = bytes_read()
   for batch in batches_from(stations, resent) {
     expect second.add(batch).all(verdict => verdict is :duplicate)
@@ -317,7 +318,7 @@ test "runs that shelve segments which grow and are sealed still judge as a plain
   room: UpToSeven,
 ) {
   var first = open_store(), second = open_store(), kept = Map<Identity, Reading>()
-  second.ledger = Ledger(capacity: 0, shelf: Shelf(capacity: room))
+  second.memory = Memory(Ledger(capacity: 0), Shelf(capacity: room))
   for visit in visits {
     edit store = if visit.by_first { first } else { second }
     batch = visit.batch.map(sent => reading("S{sent.station},{sent.number}", "0{sent.hour % 2}:30"))
@@ -336,7 +337,7 @@ test "runs that shelve segments which grow and are sealed still judge as a plain
     if visit.then_pause { _ = tasks.sleep(20s) }
 
     // The next batch has only the shelf and the files to go by.
-    store.ledger = Ledger(shelf: replace(edit store.ledger.shelf, Shelf()))
+    store.memory = Memory(shelf: store.memory.shelf)
   }
 
   expect verify.verify(Store.open_to_read("db"))
@@ -350,16 +351,16 @@ test "a run keeps only mixed blocks that it comes back to, up to its capacity, a
   for batch in batches_from(8, order) { _ = first.add(batch) }
 
   var second = open_store()
-  second.ledger = Ledger(shelf: Shelf(capacity))
+  second.memory = Memory(shelf: Shelf(capacity))
   for at, batch in batches_from(8, :by_station) {
     expect second.add(batch).all(verdict => verdict is :duplicate)
-    if at < 4 { expect second.ledger.shelf.size == 0 }
+    if at < 4 { expect second.memory.shelf.size == 0 }
   }
 
-  expect second.ledger.shelf.size == most
+  expect second.memory.shelf.size == most
   _ = tasks.sleep(1m)
   _ = second.add([reading("KIL,1")])
-  expect second.ledger.shelf.size == 0
+  expect second.memory.shelf.size == 0
 }
 
 test "a shelved segment that has gone, or has fewer readings than are listed, is still damage" {
