@@ -146,7 +146,7 @@ fn Memory.recall_by_shelf(
   }
 
   for station in stations {
-    for next in @shelf.kept(file, station) { @ledger.recall(file.segment.id, next) }
+    for next in @shelf.mixed_readings(file, station) { @ledger.recall(file.segment.id, next) }
     for start in @shelf.own_blocks(file, station) {
       source.seek(start)
       for next in source.read_block() { @ledger.recall(file.segment.id, next) }
