@@ -23,7 +23,9 @@ pub fn back_up(from: Path, to: Path) -> Int {
   }
 
   claim before catch_up(_, _) {
-    verify.check(from) returned _ and verify.check(to) returned _ and check_is_behind returned _
+    verify.require_sound(from) returned _
+      and verify.require_sound(to) returned _
+      and check_is_behind returned _
   }
 
   claim before Store.refresh_and_sync(_) { Backup.open returned _ }
@@ -31,10 +33,10 @@ pub fn back_up(from: Path, to: Path) -> Int {
   var original = blaming(from, () => Store.open_to_edit(from))
   if io.is_within(to, from) { fail Refusal.inside_store }
   blaming(to, () => original.check_place_for_backup(to))
-  verify.check(from)
+  verify.require_sound(from)
 
   var backup = blaming(to, () => Backup.open(to, original))
-  verify.check(to)
+  verify.require_sound(to)
 
   // This comes after the backup is locked, so that no other run can have taken it further.
   blaming(from, () => original.refresh_and_sync())
@@ -46,16 +48,17 @@ pub fn back_up(from: Path, to: Path) -> Int {
 // Fails unless adding and sealing readings can make the backup just like the original. That's
 // always so unless a folder or a head has been copied by hand.
 fn check_is_behind(backup: Store, original: Store) {
-  originals = original.files_by_id()
-  for kept in backup.files_by_time() {
-    id = kept.segment.id
-    current = originals.get(id) else fail Refusal.ahead(id)
-    is_complete = current.state == :sealed and current.segment.count() == kept.segment.count()
+  original_files = original.files_by_id()
+  for backup_file in backup.files_by_time() {
+    id = backup_file.segment.id
+    original_file = original_files.get(id) else fail Refusal.ahead(id)
+    is_complete = original_file.state == :sealed
+      and original_file.segment.count() == backup_file.segment.count()
     if backup.has_sealed_file(id) and not is_complete { fail Refusal.ahead(id) }
 
     // Comparing bytes is much quicker, and settles it unless the segment has been sealed since.
-    if bytes_of(original, current).starts_with(bytes_of(backup, kept)) { continue }
-    if not readings_of(original, current).has_all(readings_of(backup, kept)) {
+    if bytes_of(original, original_file).starts_with(bytes_of(backup, backup_file)) { continue }
+    if not readings_of(original, original_file).has_all(readings_of(backup, backup_file)) {
       fail Refusal.ahead(id)
     }
   }
@@ -76,11 +79,11 @@ fn catch_up(edit backup: Backup, original: Store) {
     open = Map.of(backup.store.catalog.open, segment => (segment.id, segment.file(:open)))
     for file in batch {
       id = file.segment.id
-      kept = if open.get(id) is some(begun) { readings_of(backup.store, begun) } else { Set() }
+      backed_up = if open.get(id) is some(begun) { readings_of(backup.store, begun) } else { Set() }
       blaming(original.path, () => {
         source = original.source(file)
         if source.state == :sealed { to_seal.add(id) }
-        spans[id.start] = blocks_without(source, kept)
+        spans[id.start] = blocks_without(source, backed_up)
       })
     }
 
@@ -92,10 +95,10 @@ fn catch_up(edit backup: Backup, original: Store) {
 fn outdated(backup: Store, original: Store) -> List<SegmentFile> {
   from original
 
-  kept_files = backup.files_by_id()
+  backup_files = backup.files_by_id()
   original.files_by_time().filter(file => {
-    kept = kept_files.get(file.segment.id) else return true
-    kept.state != file.state or kept.segment.stations != file.segment.stations
+    backup_file = backup_files.get(file.segment.id) else return true
+    backup_file.state != file.state or backup_file.segment.stations != file.segment.stations
   })
 }
 
@@ -116,16 +119,16 @@ fn batches(files: [SegmentFile], max_bytes: Int = batch_bytes) -> List<List<Segm
   all
 }
 
-fn blocks_without(take source: Source, kept: Set<Reading>) -> Blocks {
+fn blocks_without(take source: Source, backed_up: Set<Reading>) -> Blocks {
   // Nothing that the backup has is added again.
   claim if succeeds {
     every block in result {
-      every next in block { not kept.has(next) }
+      every next in block { not backed_up.has(next) }
     }
   }
 
   var blocks: Blocks = []
-  source.check(block => blocks.push(block.filter(next => not kept.has(next))))
+  source.check(block => blocks.push(block.filter(next => not backed_up.has(next))))
 
   blocks
 }

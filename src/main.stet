@@ -156,8 +156,8 @@ fn seal(take store: Store, cutoff: Timestamp) -> Exit {
 // Fails unless the store is then sound.
 fn repair(path: Path, backup_path: Path) {
   var store = blaming(path, () => Store.open_to_edit(path))
-  spare = blaming(backup_path, () => store.open_backup_to_read(backup_path))
-  repairs = blaming(path, () => store.mend(spare))
+  backup = blaming(backup_path, () => store.open_backup_to_read(backup_path))
+  repairs = blaming(path, () => store.repair(backup))
   io.with_stdout(
     print => for done in repairs {
       print(describe(done.segment, if done.obstacle is none { "repaired" } else { "unrepaired" }))
@@ -168,7 +168,7 @@ fn repair(path: Path, backup_path: Path) {
     if done.obstacle is some(obstacle) { _ = report(:damaged, "{backup_path}: {obstacle}") }
   }
 
-  verify.check(path)
+  verify.require_sound(path)
 }
 
 fn status(store: Store) {
@@ -206,7 +206,7 @@ fn run(command: Command) -> Exit {
     }
     :status(folder) => status(Store.open_to_read(folder.path()))
     :verify(folder) => {
-      findings = verify.verify(Store.open_to_read(folder.path()))
+      findings = verify.examine(Store.open_to_read(folder.path()))
       for problem in findings.problems { _ = report(:damaged, problem) }
       if not findings.problems.is_empty() { return :damaged }
       io.with_stdout(print => print("ok: {findings.readings.with_noun("reading", "readings")}\n"))

@@ -256,13 +256,13 @@ fn listing(folder: Str) -> List<Listed> {
 
 fn ruin_and_repair(places: [UpToFive], how: Harm) {
   sound = all_files()
-  spares = listing("copy")
+  backup_files = listing("copy")
   var lines = "", left = Map<Text, List<u8>?>()
   for at, file in listing("db") {
     if not places.any(place => place == at) { continue }
     path = "db/{file.state}/{file.id}"
     harm("{file.state}/{file.id}", how)
-    is_backed_up = spares.any(spare => spare.id == file.id and spare.count == file.count)
+    is_backed_up = backup_files.any(other => other.id == file.id and other.count == file.count)
     if not is_backed_up { left[path] = scenarios.read_file_bytes(path) }
     lines.add("{file.id} {if is_backed_up { "repaired" } else { "unrepaired" }} {file.count}\n")
   }

@@ -113,7 +113,7 @@ pub fn Store.has_sealed_file(self, id: SegmentId) -> Bool {
 }
 
 // Fails if an open segment has a sealed copy that the next load or seal would refuse.
-pub fn Store.check_any_copy(self, open: Segment) {
+pub fn Store.check_any_sealed_copy(self, open: Segment) {
   claim never uses files except [files.read]
 
   if not @has_sealed_file(open.id) { return }

@@ -3,7 +3,7 @@
 // The head says which files there are, and how many bytes of each count. A change first syncs its
 // bytes beyond those sizes, and is committed by replacing the head. So whatever a crash leaves half
 // written is outside the store, and there's no log to replay.
-part head, refreshing, adding, judging, sealing, copying, mending
+part head, refreshing, adding, judging, sealing, backing_up, repairing
 
 import bytes { Bytes }
 import io

@@ -61,7 +61,7 @@ test "verify finds a doubled or misfiled reading, though every checksum is right
   _ = store.add([reading("KIL,1"), reading("KIL,2")])
   store.plant(reading("KIL,1", "07:30"), "07:30")
   store.plant(reading("KIL,3", "09:30"), "08:30")
-  expect verify.verify(store).problems == [
+  expect verify.examine(store).problems == [
     "open/2027-01-06T080000Z.partition is damaged: KIL,3,2027-01-06T09:30:00Z,1 is outside its span",
     "KIL,1 is stored twice",
   ]
@@ -87,7 +87,7 @@ test "two runs that keep forgetting what's stored still judge as a plain map doe
     if turn.then_seal { expect store.seal_all().damage.is_empty() }
   }
 
-  expect verify.verify(Store.open_to_read("db"))
+  expect verify.examine(Store.open_to_read("db"))
     == verify.Findings { readings: kept.size, problems: [] }
 }
 
@@ -154,7 +154,7 @@ test "verify doesn't blame a copy of a segment that has grown since it began" {
   verifier = Store.open_to_read("db")
   _ = store.add([reading("KIL,2")])
   store.plant_copy([reading("KIL,1"), reading("KIL,2")])
-  expect verify.verify(verifier) == verify.Findings { readings: 1, problems: [] }
+  expect verify.examine(verifier) == verify.Findings { readings: 1, problems: [] }
 }
 
 test "a file with right checksums and other readings than the catalog's isn't sealed" {
@@ -163,7 +163,7 @@ test "a file with right checksums and other readings than the catalog's isn't se
   damage = store.swap_open_file([reading("KIL,1"), reading("KIL,3")])
   expect store.seal_all() == Sealed { segments: [], damage: [damage] }
   expect io.list_names("db/sealed").is_empty()
-  expect verify.verify(store).problems == ["{damage}"]
+  expect verify.examine(store).problems == ["{damage}"]
 }
 
 test "a resend isn't taken for a new reading when its file has fewer than the catalog lists" {
@@ -176,7 +176,7 @@ test "a resend isn't taken for a new reading when its file has fewer than the ca
     ..,
   }
 
-  expect verify.verify(store).problems.has("{damage}")
+  expect verify.examine(store).problems.has("{damage}")
 }
 
 // Puts another store's file of the same name in place of the first open one.
@@ -234,11 +234,11 @@ test "a backup that's given a store's blocks has its bytes, and is still its bac
   id = store.catalog.open[0].id
   if is_sealed { _ = store.seal_all() }
 
-  var spare = Backup.open("copy", store)
-  spare.add(Map.of_pairs([(id.start, blocks)]), if is_sealed { Set.of([id]) } else { Set() })
+  var backup = Backup.open("copy", store)
+  backup.add(Map.of_pairs([(id.start, blocks)]), if is_sealed { Set.of([id]) } else { Set() })
   name = if is_sealed { "sealed/{id}" } else { "open/{id}" }
-  expect spare.store.folder.read(name) == store.folder.read(name)
-  expect verify.verify(Store.open_to_read("copy")) == verify.Findings { readings: 3, problems: [] }
+  expect backup.store.folder.read(name) == store.folder.read(name)
+  expect verify.examine(Store.open_to_read("copy")) == verify.Findings { readings: 3, problems: [] }
   store.check_place_for_backup("copy")
 }
 
@@ -246,12 +246,12 @@ test "repair leaves a damaged segment that has grown since it began" {
   var store = open_store()
   _ = store.add([reading("KIL,1")])
   _ = backup.back_up("db", "copy")
-  var mender = open_store()
+  var repairer = open_store()
   _ = store.add([reading("KIL,2")])
   name = "open/2027-01-06T060000Z.partition"
   store.folder.save(name, "junk")
 
-  repairs = mender.mend(mender.open_backup_to_read("copy"))
+  repairs = repairer.repair(repairer.open_backup_to_read("copy"))
   expect repairs.map(done => (done.segment.count(), done.obstacle is none)) == [(2, false)]
   expect store.folder.read_text(name) == "junk"
 }
@@ -340,7 +340,7 @@ test "runs that shelve segments which grow and are sealed still judge as a plain
     store.memory = Memory(shelf: store.memory.shelf)
   }
 
-  expect verify.verify(Store.open_to_read("db"))
+  expect verify.examine(Store.open_to_read("db"))
     == verify.Findings { readings: kept.size, problems: [] }
 }
 

@@ -5,7 +5,8 @@ import ./store { Store }
 
 pub data Findings { readings: Int, problems: List<Text> }
 
-pub fn verify(store: Store) -> Findings {
+// Returns all that's wrong with the store, and how many readings it has.
+pub fn examine(store: Store) -> Findings {
   var numbers = Map<Text, List<u64>>(), problems = List<Text>()
   for file in store.files_by_time() {
     check_file(store, file, edit numbers) catch Damaged(damage) { problems.push("{damage}") }
@@ -39,9 +40,9 @@ pub fn blaming<T: Owned, E>(path: Path, work: fn() -> T fails Damaged | E) -> T 
   }
 }
 
-// Fails unless the store at `path` passes.
-pub fn check(path: Path) {
-  problems = blaming(path, () => verify(Store.open_to_read(path))).problems
+// Opens the store at `path` and examines it. Fails, and blames that store, if anything is wrong.
+pub fn require_sound(path: Path) {
+  problems = blaming(path, () => examine(Store.open_to_read(path))).problems
   if not problems.is_empty() { fail Unsound { folder: path.display(), problems } }
 }
 
@@ -57,5 +58,5 @@ fn check_file(store: Store, file: SegmentFile, edit numbers: Map<Text, List<u64>
     }
   )
 
-  if file.state == :open { store.check_any_copy(file.segment) }
+  if file.state == :open { store.check_any_sealed_copy(file.segment) }
 }

@@ -8,13 +8,13 @@ pub data Repair { segment: Segment, obstacle: Text? }
 // True if the name is that of a segment's file which has failed its check.
 pub spec fn was_found_damaged(name: Str) -> Bool {
   (any is_sound(_, file) returned answer { not answer and name == file.name() })
-    or any has_damaged_copy(_, open) returned answer {
+    or any has_damaged_sealed_copy(_, open) returned answer {
       answer and name == State.sealed.file_name(open.id)
     }
 }
 
-// Returns a Repair for each damaged segment, in the order of `files`.
-pub fn Store.mend(edit self, backup: Store) -> List<Repair> {
+// Returns a Repair for each damaged segment, in the order of `files_by_time`.
+pub fn Store.repair(edit self, backup: Store) -> List<Repair> {
   // It only makes folders and replaces files that failed their check after it took the lock.
   claim never uses files except [
     files.read,
@@ -31,7 +31,7 @@ pub fn Store.mend(edit self, backup: Store) -> List<Repair> {
   var suspects = Set<SegmentId>()
   for file in @files_by_time() {
     @source(file).check(_ => {}) catch Damaged(_) { suspects.add(file.segment.id) }
-    if file.state == :open and has_damaged_copy(@folder, file.segment) {
+    if file.state == :open and has_damaged_sealed_copy(@folder, file.segment) {
       suspects.add(file.segment.id)
     }
   }
@@ -46,14 +46,14 @@ pub fn Store.mend(edit self, backup: Store) -> List<Repair> {
   // A suspect may have grown since, or been repaired and sealed, so each is looked at again.
   _lock = @folder.lock()
   @refresh_and_sync()
-  spares = backup.files_by_id()
+  backup_files = backup.files_by_id()
   var repairs = List<Repair>()
   for file in @files_by_time() {
     if not suspects.has(file.segment.id) { continue }
     is_damaged = not is_sound(@folder, file)
-    is_copy_damaged = file.state == :open and has_damaged_copy(@folder, file.segment)
+    is_copy_damaged = file.state == :open and has_damaged_sealed_copy(@folder, file.segment)
     if not is_damaged and not is_copy_damaged { continue }
-    draft = replacement(file, backup, spares) catch obstacle {
+    draft = replacement(file, backup, backup_files) catch obstacle {
       repairs.push(Repair { segment: file.segment, obstacle: "{obstacle}" })
       continue
     }
@@ -77,7 +77,7 @@ fn is_sound(folder: io.Folder, file: SegmentFile) -> Bool {
 
 // Returns true if a seal that was cut off left a copy, which has since been damaged or cut short.
 // One that reads back with more readings or other ones isn't damaged, and mustn't be replaced.
-fn has_damaged_copy(folder: io.Folder, open: Segment) -> Bool {
+fn has_damaged_sealed_copy(folder: io.Folder, open: Segment) -> Bool {
   name = open.file(:sealed).name()
   if not folder.exists(name) { return false }
   copied = Segment { ..open, size: folder.open(name).size() }
@@ -94,12 +94,16 @@ Lacking is Shown {
   fn text(self) -> Text { "it doesn't have {@id} as the store lists it" }
 }
 
-fn replacement(file: SegmentFile, backup: Store, spares: Map<SegmentId, SegmentFile>) -> Draft {
+fn replacement(
+  file: SegmentFile,
+  backup: Store,
+  backup_files: Map<SegmentId, SegmentFile>,
+) -> Draft {
   claim if succeeds { result.name == file.name() }
 
   id = file.segment.id
-  spare = spares.get(id) else fail Lacking { id }
-  var blocks = first_blocks(backup.source(spare), file.segment.count())
+  backup_file = backup_files.get(id) else fail Lacking { id }
+  var blocks = first_blocks(backup.source(backup_file), file.segment.count())
   if file.state == :sealed { blocks = [in_time_order(blocks)] }
   rebuild(file, blocks) else fail Lacking { id }
 }
