@@ -106,6 +106,11 @@ table Exit | code: u8 {
   damaged  | 3
 }
 
+fn run_init(folder: Path, options: Init) -> Exit {
+  store.create(folder, options.span.seconds())
+  :done
+}
+
 fn run_load(folder: Path, file: Path?, options: Load) -> Exit {
   // FILE is never changed. The limits can't say so, since a backup edits its second operand. So a
   // load writes only through the store's folder, and only to these names.
@@ -146,18 +151,49 @@ fn run_load(folder: Path, file: Path?, options: Load) -> Exit {
   if tally.conflict > 0 or tally.malformed > 0 { :refused } else { :done }
 }
 
-fn seal(take store: Store, cutoff: Timestamp) -> Exit {
-  sealed = store.seal(cutoff)
+fn run_seal(folder: Path, options: Seal) -> Exit {
+  var store = Store.open_to_edit(folder)
+  sealed = store.seal(options.before else Timestamp.of(Clock.now()))
   io.with_stdout(print => for segment in sealed.segments { print(describe(segment, "sealed")) })
   for damage in sealed.damage { _ = report(:damaged, "{damage}") }
   if sealed.damage.is_empty() { :done } else { :damaged }
 }
 
+fn run_query(folder: Path, filter: Filter) -> Exit {
+  range = TimeRange { from: filter.from, to: filter.to }
+  _ = query.print(Store.open_to_read(folder), Query { range, station: filter.station })
+  :done
+}
+
+fn run_status(folder: Path) -> Exit {
+  store = Store.open_to_read(folder)
+  io.with_stdout(print => {
+    print("span {span_text(store.catalog.span)}\n")
+    for file in store.files_by_time() { print(describe(file.segment, file.state.name)) }
+  })
+
+  :done
+}
+
+fn run_verify(folder: Path) -> Exit {
+  findings = verify.examine(Store.open_to_read(folder))
+  for problem in findings.problems { _ = report(:damaged, problem) }
+  if not findings.problems.is_empty() { return :damaged }
+  io.with_stdout(print => print("ok: {readings_text(findings.readings)}\n"))
+  :done
+}
+
+fn run_backup(folder: Path, backup_folder: Path) -> Exit {
+  total = backup.back_up(folder, backup_folder)
+  io.with_stdout(print => print("backed up {readings_text(total)}\n"))
+  :done
+}
+
 // Fails unless the store is then sound.
-fn repair(path: Path, backup_path: Path) {
-  var store = blaming(path, () => Store.open_to_edit(path))
-  backup = blaming(backup_path, () => store.open_backup_to_read(backup_path))
-  repairs = blaming(path, () => store.repair(backup))
+fn run_repair(folder: Path, backup_folder: Path) -> Exit {
+  var store = blaming(folder, () => Store.open_to_edit(folder))
+  backup = blaming(backup_folder, () => store.open_backup_to_read(backup_folder))
+  repairs = blaming(folder, () => store.repair(backup))
   io.with_stdout(
     print => for done in repairs {
       print(describe(done.segment, if done.obstacle is none { "repaired" } else { "unrepaired" }))
@@ -165,22 +201,18 @@ fn repair(path: Path, backup_path: Path) {
   )
 
   for done in repairs {
-    if done.obstacle is some(obstacle) { _ = report(:damaged, "{backup_path}: {obstacle}") }
+    if done.obstacle is some(obstacle) { _ = report(:damaged, "{backup_folder}: {obstacle}") }
   }
 
-  verify.require_sound(path)
-}
-
-fn status(store: Store) {
-  io.with_stdout(print => {
-    print("span {span_text(store.catalog.span)}\n")
-    for file in store.files_by_time() { print(describe(file.segment, file.state.name)) }
-  })
+  verify.require_sound(folder)
+  :done
 }
 
 fn describe(segment: Segment, state: Str) -> Text {
-  "{segment.id} {state} {segment.count().with_noun("reading", "readings")}\n"
+  "{segment.id} {state} {readings_text(segment.count())}\n"
 }
+
+fn readings_text(count: Int) -> Text { count.with_noun("reading", "readings") }
 
 fn span_text(span: Span) -> Text { time.format_duration(Duration.from_seconds(span)) }
 
@@ -195,30 +227,15 @@ fn run(command: Command) -> Exit {
   }
 
   match command {
-    :init(folder, options) => store.create(folder.path(), options.span.seconds())
-    :load(folder, file, options) => return run_load(folder.path(), file?.path(), options)
-    :seal(folder, options) => {
-      return seal(Store.open_to_edit(folder.path()), options.before else Timestamp.of(Clock.now()))
-    }
-    :query(folder, filter) => {
-      range = TimeRange { from: filter.from, to: filter.to }
-      _ = query.print(Store.open_to_read(folder.path()), Query { range, station: filter.station })
-    }
-    :status(folder) => status(Store.open_to_read(folder.path()))
-    :verify(folder) => {
-      findings = verify.examine(Store.open_to_read(folder.path()))
-      for problem in findings.problems { _ = report(:damaged, problem) }
-      if not findings.problems.is_empty() { return :damaged }
-      io.with_stdout(print => print("ok: {findings.readings.with_noun("reading", "readings")}\n"))
-    }
-    :backup(folder, backup_folder) => {
-      total = backup.back_up(folder.path(), backup_folder.path())
-      io.with_stdout(print => print("backed up {total.with_noun("reading", "readings")}\n"))
-    }
-    :repair(folder, backup_folder) => repair(folder.path(), backup_folder.path())
+    :init(folder, options) => run_init(folder.path(), options)
+    :load(folder, file, options) => run_load(folder.path(), file?.path(), options)
+    :seal(folder, options) => run_seal(folder.path(), options)
+    :query(folder, filter) => run_query(folder.path(), filter)
+    :status(folder) => run_status(folder.path())
+    :verify(folder) => run_verify(folder.path())
+    :backup(folder, backup_folder) => run_backup(folder.path(), backup_folder.path())
+    :repair(folder, backup_folder) => run_repair(folder.path(), backup_folder.path())
   }
-
-  :done
 }
 
 fn report(exit: Exit, message: Str) -> Exit {
