@@ -128,7 +128,7 @@ fn blocks_without(take source: Source, backed_up: Set<Reading>) -> Blocks {
   }
 
   var blocks: Blocks = []
-  source.check(block => blocks.push(block.filter(next => not backed_up.has(next))))
+  source.each_block(block => blocks.push(block.filter(next => not backed_up.has(next))))
 
   blocks
 }

@@ -23,24 +23,15 @@ pub fn Store.repair(edit self, backup: Store) -> List<Repair> {
     io.Folder.lock,
     io.Folder.save,
   ]
-  claim before io.Folder.save(_, name, _, _, _) { was_found_damaged(name) }
+  claim before io.Folder.save(_, name, _, _, _) {
+    Store.refresh returned _ and after Store.refresh(_) returned _ { was_found_damaged(name) }
+  }
+
   claim before io.Folder.save(folder, _, _, _, _) { folder.name == old @folder.name }
-  claim before is_sound(_, _) { Store.refresh returned _ }
   claim before Store.refresh(_) { io.Folder.lock returned _ }
 
-  var suspects = Set<SegmentId>()
-  for file in @files_by_time() {
-    @source(file).check(_ => {}) catch Damaged(_) { suspects.add(file.segment.id) }
-    if file.state == :open and has_damaged_sealed_copy(@folder, file.segment) {
-      suspects.add(file.segment.id)
-    }
-  }
-
-  for state in State.all {
-    @folder.make_folders(state.name)
-    @folder.sync(state.name)  // An earlier repair may have been killed before syncing a name.
-  }
-
+  suspects = @find_suspects()
+  restore_folders(@folder)
   if suspects.is_empty() { return [] }
 
   // A suspect may have grown since, or been repaired and sealed, so each is looked at again.
@@ -50,28 +41,73 @@ pub fn Store.repair(edit self, backup: Store) -> List<Repair> {
   var repairs = List<Repair>()
   for file in @files_by_time() {
     if not suspects.has(file.segment.id) { continue }
-    is_damaged = not is_sound(@folder, file)
-    is_copy_damaged = file.state == :open and has_damaged_sealed_copy(@folder, file.segment)
-    if not is_damaged and not is_copy_damaged { continue }
-    draft = replacement(file, backup, backup_files) catch obstacle {
+    damaged = find_damaged(@folder, file)
+    if damaged.is_empty() { continue }
+    rebuilt = replacement(file, backup, backup_files) catch obstacle {
       repairs.push(Repair { segment: file.segment, obstacle: "{obstacle}" })
       continue
     }
 
-    if is_damaged { @folder.save(draft.name, draft.bytes) }
-    if is_copy_damaged {
-      sealed = sealed_draft(@folder, file.segment)
-      @folder.save(sealed.name, sealed.bytes)
-    }
-
+    for which in damaged { put_back(@folder, which, file, rebuilt) }
     repairs.push(Repair { segment: file.segment, obstacle: none })
   }
 
   repairs
 }
 
+// Returns the segments that look damaged. It reads every file, so it holds no lock.
+fn Store.find_suspects(self) -> Set<SegmentId> {
+  var suspects = Set<SegmentId>()
+  for file in @files_by_time() {
+    if not find_damaged(@folder, file).is_empty() and not @has_moved_intact(file) {
+      suspects.add(file.segment.id)
+    }
+  }
+
+  suspects
+}
+
+// Returns true if the file is only missing because a seal has since replaced it with a sound one.
+fn Store.has_moved_intact(self, file: SegmentFile) -> Bool {
+  if @folder.exists(file.name()) { return false }
+  @source(file).check() catch Damaged(_) { return false }
+  true
+}
+
+fn restore_folders(folder: io.Folder) {
+  for state in State.all {
+    folder.make_folders(state.name)
+    folder.sync(state.name)  // An earlier repair may have been killed before syncing a name.
+  }
+}
+
+// A segment has the file that the catalog lists, and may have a copy from a seal that was cut off.
+type WhichFile = listed | sealed_copy
+
+// The listed file comes first, since a sealed copy is put back from that.
+fn find_damaged(folder: io.Folder, file: SegmentFile) -> List<WhichFile> {
+  var damaged = List<WhichFile>()
+  if not is_sound(folder, file) { damaged.push(:listed) }
+  if file.state == :open and has_damaged_sealed_copy(folder, file.segment) {
+    damaged.push(:sealed_copy)
+  }
+
+  damaged
+}
+
+// `rebuilt` is the listed file, as made from the backup.
+fn put_back(folder: io.Folder, which: WhichFile, file: SegmentFile, rebuilt: Draft) {
+  match which {
+    :listed => folder.save(rebuilt.name, rebuilt.bytes)
+    :sealed_copy => {
+      sealed = sealed_draft(folder, file.segment)
+      folder.save(sealed.name, sealed.bytes)
+    }
+  }
+}
+
 fn is_sound(folder: io.Folder, file: SegmentFile) -> Bool {
-  Source.open(folder, file).check(_ => {}) catch Damaged(_) { return false }
+  Source.open(folder, file).check() catch Damaged(_) { return false }
   true
 }
 
@@ -113,7 +149,7 @@ fn replacement(
 fn first_blocks(take source: Source, count: Int) -> Blocks {
   is_open = source.state == :open
   var blocks: Blocks = [], seen = 0
-  source.check(block => {
+  source.each_block(block => {
     if not is_open or seen < count { blocks.push(block) }
     seen += block.size
   })

@@ -24,7 +24,7 @@ spec fn is_copy_checked(id: SegmentId) -> Bool {
 
 // True if the name is that of a segment's open file, and its sealed file has read back in full.
 pub spec fn has_sound_replacement(name: Str) -> Bool {
-  any Source.check(sealed, _) returned _ {
+  any Source.each_block(sealed, _) returned _ {
     sealed.state == :sealed and name == State.open.file_name(sealed.segment.id)
   }
 }
@@ -102,7 +102,7 @@ fn Store.finish_seals(edit self) {
     if not copied.has(sealed.id) { continue }
 
     // The commit may be from long ago, and the open file may now be the only sound one.
-    Source.open(@folder, sealed.file(:sealed)).check(_ => {})
+    Source.open(@folder, sealed.file(:sealed)).check()
     @folder.remove(sealed.file(:open).name())
   }
 }
@@ -164,7 +164,7 @@ fn check_sealed_copy(folder: io.Folder, open: Segment, draft: Draft) -> Segment 
   }
 
   sealed = Segment { ..open, size: draft.end() }
-  Source.open(folder, sealed.file(:sealed)).check(_ => {})
+  Source.open(folder, sealed.file(:sealed)).check()
   sealed
 }
 

@@ -280,8 +280,13 @@ pub spec fn blocks_agree_with(disk: OnDisk) -> Bool {
   }
 }
 
+// Reads the whole file, and fails if it's damaged.
+pub fn Source.check(take self) {
+  @each_block(_ => {})
+}
+
 // Visits each block's readings, and then fails unless they're the ones that the catalog describes.
-pub fn Source.check<E>(take self, visit: fn([Reading]) fails E) {
+pub fn Source.each_block<E>(take self, visit: fn([Reading]) fails E) {
   var found = Segment { id: @segment.id }
   while not @is_done() {
     block = @read_block()

@@ -256,6 +256,17 @@ test "repair leaves a damaged segment that has grown since it began" {
   expect store.folder.read_text(name) == "junk"
 }
 
+test "a segment that's sealed after a repair began is a suspect only if it's then damaged" {
+  var store = open_store()
+  _ = store.add([reading("KIL,1")])
+  repairer = open_store()
+  _ = store.seal_all()
+  expect repairer.find_suspects().is_empty()
+
+  store.folder.save("sealed/2027-01-06T060000Z.partition", "junk")
+  expect repairer.find_suspects().size == 1
+}
+
 test "a backup isn't begun with the span of a store that has since been set up again" {
   original = open_store()
   io.remove("db/head")

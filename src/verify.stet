@@ -48,7 +48,7 @@ pub fn require_sound(path: Path) {
 
 // Adds the sequence number of each of the file's readings to its station's list.
 fn check_file(store: Store, file: SegmentFile, edit numbers: Map<Text, List<u64>>) {
-  store.source(file).check(
+  store.source(file).each_block(
     block => for reading in block {
       if catalog.span_start(store.catalog.span, reading.time) != file.segment.id.start {
         fail Damaged { file: file.name(), problem: "{reading} is outside its span" }
