@@ -137,7 +137,13 @@ fn Store.check_spans(edit self, starts: Set<Timestamp>) {
   }
 
   if @seals_size > 0 { @inspector.check(@folder, seals_name, @seals_size) }
-  for file in @catalog.files() {
+  files = @catalog.files()
+  for done, file in files {
+    invariant every at in 0..done {
+      not starts.has(files[at].segment.id.start)
+        or Inspector.check(name: files[at].name(), size: files[at].segment.size) returned _
+    }
+
     if starts.has(file.segment.id.start) {
       @inspector.check(@folder, file.name(), file.segment.size)
     }

@@ -141,11 +141,21 @@ fn Memory.recall_by_shelf(
   var source = Source.open(folder, file)
   source.seek(indexed_end)
   while not source.is_done() {
+    invariant source.segment.id == file.segment.id
+    invariant every disk: OnDisk {
+      if (old self).agrees_with(disk) and blocks_agree_with(disk) { @agrees_with(disk) }
+    }
+
     block = source.read_block()
     @shelf.add(file, block, end: source.position())
   }
 
   for station in stations {
+    invariant source.segment.id == file.segment.id
+    invariant every disk: OnDisk {
+      if (old self).agrees_with(disk) and blocks_agree_with(disk) { @agrees_with(disk) }
+    }
+
     for next in @shelf.mixed_readings(file, station) { @ledger.recall(file.segment.id, next) }
     for start in @shelf.own_blocks(file, station) {
       source.seek(start)

@@ -67,7 +67,7 @@ fn Store.seal_segments(edit self, due: [Segment]) -> Sealed {
   }
 
   @commit_seals(segments)
-  for segment in segments { @folder.remove(segment.file(:open).name()) }
+  for segment in segments { @folder.remove(State.open.file_name(segment.id)) }
   segments.sort_by(segment => segment.id.start)
   Sealed { segments, damage }
 }
@@ -103,7 +103,7 @@ fn Store.finish_seals(edit self) {
 
     // The commit may be from long ago, and the open file may now be the only sound one.
     Source.open(@folder, sealed.file(:sealed)).check()
-    @folder.remove(sealed.file(:open).name())
+    @folder.remove(State.open.file_name(sealed.id))
   }
 }
 
