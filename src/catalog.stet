@@ -130,8 +130,10 @@ pub data Catalog { span: Span, open: List<Segment> = [], sealed: List<Segment> =
 // Returns the open files, and then the sealed ones.
 pub fn Catalog.files(self) -> List<SegmentFile> {
   claim result.size == @open.size + @sealed.size
-  claim every at, segment in @open { identical(result[at], segment.file(:open)) }
-  claim every at, segment in @sealed { identical(result[@open.size + at], segment.file(:sealed)) }
+  claim every at, segment in @open { identical(result[at], SegmentFile { state: :open, segment }) }
+  claim every at, segment in @sealed {
+    identical(result[@open.size + at], SegmentFile { state: :sealed, segment })
+  }
 
   @open.map(segment => segment.file(:open)) + @sealed.map(segment => segment.file(:sealed))
 }

@@ -141,6 +141,7 @@ fn Memory.recall_by_shelf(
   var source = Source.open(folder, file)
   source.seek(indexed_end)
   while not source.is_done() {
+    // Both loops learn only what's read from this segment. Saying so spares the prover a search.
     invariant source.segment.id == file.segment.id
     invariant every disk: OnDisk {
       if (old self).agrees_with(disk) and blocks_agree_with(disk) { @agrees_with(disk) }

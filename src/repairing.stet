@@ -7,7 +7,9 @@ pub data Repair { segment: Segment, obstacle: Text? }
 
 // True if the name is that of a segment's file which has failed its check.
 pub spec fn was_found_damaged(name: Str) -> Bool {
-  (any is_sound(_, file) returned answer { not answer and name == file.name() })
+  (any is_sound(_, file) returned answer {
+    not answer and name == file.state.file_name(file.segment.id)
+  })
     or any has_damaged_sealed_copy(_, open) returned answer {
       answer and name == State.sealed.file_name(open.id)
     }
@@ -135,7 +137,7 @@ fn replacement(
   backup: Store,
   backup_files: Map<SegmentId, SegmentFile>,
 ) -> Draft {
-  claim if succeeds { result.name == file.name() }
+  claim if succeeds { result.name == file.state.file_name(file.segment.id) }
 
   id = file.segment.id
   backup_file = backup_files.get(id) else fail Lacking { id }
@@ -162,7 +164,7 @@ spec fn joined(blocks: [List<Reading>]) -> [Reading] { blocks.flat_map(block => 
 // Returns the file that these blocks make, unless the catalog lists something else.
 fn rebuild(listed: SegmentFile, blocks: Blocks) -> Draft? {
   claim if result is some(file) {
-    file.name == listed.name()
+    file.name == listed.state.file_name(listed.segment.id)
       and file.bytes.size == listed.segment.size
       and segment_file.holds(file.bytes, joined(blocks))
   }

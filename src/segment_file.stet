@@ -172,7 +172,7 @@ spec fn Source.has_layout(self, contents: [u8], layout: Layout) -> Bool {
 
 pub fn Source.open(folder: io.Folder, file: SegmentFile) -> Source {
   claim if succeeds {
-    result.reader.file.name == folder.name_of(file.name())
+    result.reader.file.name == folder.name_of(file.state.file_name(file.segment.id))
       and result.reader.at == 0
       and result.reader.end == file.segment.size
       and identical(result.segment, file.segment)
