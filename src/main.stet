@@ -140,6 +140,9 @@ fn run_load(folder: Path, file: Path?, options: Load) -> Exit {
     if file is some(path) { Store.load_may_change(_, path) returned false }
   }
 
+  // This repeats a rule of the whole program's, which is then much quicker to prove.
+  claim before io.Folder.remove(_, name, _) { store.has_sound_replacement(name) }
+
   store = Store.open_to_edit(folder)
   input = Input.open(file)
   if file is some(path) and store.load_may_change(path) {
