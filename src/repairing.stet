@@ -71,7 +71,7 @@ fn Store.find_suspects(self) -> Set<SegmentId> {
 
 // Returns true if the file is only missing because a seal has since replaced it with a sound one.
 fn Store.has_moved_intact(self, file: SegmentFile) -> Bool {
-  if @folder.exists(file.name()) { return false }
+  if file.state == :sealed or @folder.exists(file.name()) { return false }
   @source(file).check() catch Damaged(_) { return false }
   true
 }
