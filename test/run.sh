@@ -1,5 +1,6 @@
 #!/bin/sh
-# Runs README.md's examples on the built program, $PROGRAM, in an empty folder.
+# Runs README.md's examples on the built program, $PROGRAM, in an empty folder, and then the
+# answers that they don't show.
 set -eu
 
 tremor() { "$PROGRAM" "$@"; }
@@ -9,13 +10,14 @@ tremor() { "$PROGRAM" "$@"; }
   printf '%s\n' KIL,1,2027-01-05T06:10:00Z,0.25 KIL,3,2027-01-05T06:30:00Z,-1.5 | tremor load db
   tremor seal db --before 2027-01-05T07:00:00Z
   printf '%s\n' KIL,2,2027-01-05T06:20:00Z,4 KIL,3,2027-01-05T06:30:00Z,-1.5 | tremor load db
-  echo KIL,1,2027-01-05T06:10:00Z,9 | tremor load db || echo "exit $?"
   tremor query db --from 2027-01-05T06:00:00Z --to 2027-01-05T07:00:00Z
-  tremor status db
-  tremor verify db
-  tremor backup db copy
+  tremor backup db db-backup
   rm db/sealed/2027-01-05T060000Z.partition
-  tremor repair db copy
+  tremor repair db db-backup
+  tremor verify db
+
+  echo KIL,1,2027-01-05T06:10:00Z,9 | tremor load db || echo "exit $?"
+  tremor status db
   printf 'UWE,%s,2027-01-05T08:00:00Z,0.5\n' 1 2 3 5 6 | tremor load db --ranges
   printf 'UWE,%s,2027-01-05T08:00:00Z,0.5\n' 4 5 6 | tremor load db --ranges
 } > out 2>&1
@@ -28,19 +30,19 @@ tremor: 2 stored, 0 duplicate, 0 in conflict, 0 malformed
 KIL,2,stored
 KIL,3,duplicate
 tremor: 1 stored, 1 duplicate, 0 in conflict, 0 malformed
+KIL,1,2027-01-05T06:10:00Z,0.25
+KIL,2,2027-01-05T06:20:00Z,4
+KIL,3,2027-01-05T06:30:00Z,-1.5
+backed up 3 readings
+2027-01-05T060000Z.partition repaired 2 readings
+ok: 3 readings
 tremor: line 1: refused KIL,1,2027-01-05T06:10:00Z,9 and kept KIL,1,2027-01-05T06:10:00Z,0.25
 KIL,1,conflict
 tremor: 0 stored, 0 duplicate, 1 in conflict, 0 malformed
 exit 1
-KIL,1,2027-01-05T06:10:00Z,0.25
-KIL,2,2027-01-05T06:20:00Z,4
-KIL,3,2027-01-05T06:30:00Z,-1.5
 span 1h0m0s
 2027-01-05T060000Z.partition sealed 2 readings
 2027-01-05T060000Z.correction-1 open 1 reading
-ok: 3 readings
-backed up 3 readings
-2027-01-05T060000Z.partition repaired 2 readings
 UWE,1-3,stored
 UWE,5-6,stored
 tremor: 5 stored, 0 duplicate, 0 in conflict, 0 malformed
